@@ -7,3 +7,21 @@ pub type Coordinate = Int where 0 <= it <= map_size
 
 pub data Point { x: Coordinate, y: Coordinate }
 pub Point is Json
+
+// A barrier, or a straight part of a line.
+pub data Segment { from: Point, to: Point }
+pub Segment is Json
+
+pub type Offset = Int where -map_size <= it <= map_size
+
+pub data Vector { x: Offset, y: Offset }
+
+pub fn Point.toward(self, to: Point) -> Vector { Vector { x: to.x - @x, y: to.y - @y } }
+
+// How far the point lies in the direction of `axis`, times the axis's length.
+pub fn Point.along(self, axis: Vector) -> Int { @x * axis.x + @y * axis.y }
+
+pub fn Vector.opposite(self) -> Vector { Vector { x: -@x, y: -@y } }
+
+// A vector at a right angle to the segment.
+pub fn Segment.normal(self) -> Vector { Vector { x: @from.y - @to.y, y: @to.x - @from.x } }

@@ -1,0 +1,118 @@
+// A slow, plain account of where runners can go, in small random towns. It calls none of the code
+// that it checks.
+//
+// Everything here lies on a lattice whose step is the runner's clearance. That makes the awkward
+// cases common: gaps that a runner just fits, corners in a row, and barriers that touch.
+import random
+import ./geometry { Point, Segment }
+import ./town { Street }
+
+const step = 30
+const steps = 14  // The lattice is this many steps wide and tall.
+
+pub data World { streets: List<Street>, barriers: List<Segment> }
+
+pub fn random_point(edit rng: random.Rng) -> Point {
+  Point { x: step * rng.below(steps + 1), y: step * rng.below(steps + 1) }
+}
+
+pub fn random_world(edit rng: random.Rng) -> World {
+  var world = World { streets: [], barriers: [] }
+  for i in 0..3 + rng.below(5) {
+    (long, short) = (steps - rng.below(6), 2 + rng.below(4))
+    (width, height) = if i % 2 == 0 { (long, short) } else { (short, long) }
+    (west, south) = (step * rng.below(steps - width + 1), step * rng.below(steps - height + 1))
+    (east, north) = (west + step * width, south + step * height)
+    world.streets.push(Street { name: "Street {i}", west, south, east, north })
+  }
+
+  for _ in 0..rng.below(3) {
+    from = random_point(edit rng)
+    to = Point { x: max(from.x + step * (rng.below(7) - 3), 0), y: from.y + step * rng.below(4) }
+    world.barriers.push(Segment { from, to })
+  }
+
+  world
+}
+
+fn side(a: (Int, Int), b: (Int, Int), c: (Int, Int)) -> Int {
+  (b.0 - a.0) * (c.1 - a.1) - (b.1 - a.1) * (c.0 - a.0)
+}
+
+// Whether two segments have any point in common.
+fn meet(a: (Int, Int), b: (Int, Int), c: (Int, Int), d: (Int, Int)) -> Bool {
+  max(a.0, b.0) >= min(c.0, d.0)
+    and max(c.0, d.0) >= min(a.0, b.0)
+    and max(a.1, b.1) >= min(c.1, d.1)
+    and max(c.1, d.1) >= min(a.1, b.1)
+    and side(a, b, c).sign() * side(a, b, d).sign() <= 0
+    and side(c, d, a).sign() * side(c, d, b).sign() <= 0
+}
+
+// The model works in hundredths of a centimeter, with a runner who is one of those too small, so
+// that to touch is to collide. No gap on the lattice is narrow enough for that to matter.
+const scale = 100
+const reach = step * scale - 1
+
+fn scaled(point: Point) -> (Int, Int) { (point.x * scale, point.y * scale) }
+
+// Whether the runner is ever on top of the segment from `a` to `b`. If so, either they begin there,
+// or a corner of theirs sweeps over it, or one of their sides sweeps over one of its ends.
+fn runs_into(stretch: Segment, a: (Int, Int), b: (Int, Int)) -> Bool {
+  (from, to) = (scaled(stretch.from), scaled(stretch.to))
+  if (a.0 - from.0).abs() <= reach and (a.1 - from.1).abs() <= reach { return true }
+  corners = [(reach, reach), (-reach, reach), (-reach, -reach), (reach, -reach)]
+  for i, (x, y) in corners {
+    (next_x, next_y) = corners[(i + 1) % 4]
+    if meet((from.0 + x, from.1 + y), (from.0 + next_x, from.1 + next_y), a, b) { return true }
+    if meet((from.0 + x, from.1 + y), (to.0 + x, to.1 + y), a, b) { return true }
+    for end in [a, b] {
+      if meet(from, to, (end.0 + x, end.1 + y), (end.0 + next_x, end.1 + next_y)) { return true }
+    }
+  }
+
+  false
+}
+
+// Whether the lattice's square with this southwest corner is street.
+fn World.is_paved(self, x: Int, y: Int) -> Bool {
+  @streets.any(street => street.west <= x < street.east and street.south <= y < street.north)
+}
+
+// The barriers, and a curb wherever a square of street is next to one that isn't.
+pub fn World.fences(self) -> List<Segment> {
+  var fences = copy @barriers
+  for x in 0..=steps * step by step {
+    for y in 0..=steps * step by step {
+      from = Point { x, y }
+      if @is_paved(x, y) != @is_paved(x - step, y) {
+        fences.push(Segment { from, to: Point { x, y: y + step } })
+      }
+
+      if @is_paved(x, y) != @is_paved(x, y - step) {
+        fences.push(Segment { from, to: Point { x: x + step, y } })
+      }
+    }
+  }
+
+  fences
+}
+
+pub fn World.allows(self, fences: [Segment], stretch: Segment) -> Bool {
+  @is_paved(stretch.from.x, stretch.from.y)
+    and not fences.any(fence => runs_into(stretch, scaled(fence.from), scaled(fence.to)))
+}
+
+// Every point of the lattice where a runner fits.
+pub fn World.free_points(self) -> List<Point> {
+  fences = @fences()
+  var points = List<Point>()
+  for x in 0..=steps * step by step {
+    for y in 0..=steps * step by step {
+      point = Point { x, y }
+      if @allows(fences, Segment { from: point, to: point }) { points.push(point) }
+    }
+  }
+
+  points
+}

@@ -1,0 +1,48 @@
+// What runners have to go round. All of the arithmetic is exact, so a line that just grazes a
+// corner is always told from one that clips it.
+import ./geometry { map_size, Point, Segment, Vector }
+
+// A runner is a square that reaches this many centimeters to the north, south, east and west of the
+// line. It may touch an obstacle, but not overlap one.
+pub const clearance = 30
+
+// Blocks reach a centimeter past the map, so that there's a wall all round it.
+pub type Wall = Int where -1 <= it <= map_size + 1
+
+// A rectangle that isn't street.
+pub data Block { west: Wall, south: Wall, east: Wall, north: Wall }
+
+pub type Obstacle = block(Block) | barrier(Segment)
+
+// How far the obstacle and its clearance reach in the direction of `axis`, as in `Point.along`.
+fn Obstacle.reach(self, axis: Vector) -> Int {
+  margin = clearance * (axis.x.abs() + axis.y.abs())
+  margin + match self {
+    :block(block) => max(block.west * axis.x, block.east * axis.x)
+      + max(block.south * axis.y, block.north * axis.y)
+    :barrier(barrier) => max(barrier.from.along(axis), barrier.to.along(axis))
+  }
+}
+
+// Whether all of `shape` is on one side of the obstacle, looking along `axis`.
+inline fn Obstacle.is_apart_along(self, axis: Vector, shape: [Point]) -> Bool {
+  if axis.x == 0 and axis.y == 0 { return false }
+  back = axis.opposite()
+  (front_reach, back_reach) = (@reach(axis), @reach(back))
+  shape.all(point => point.along(axis) >= front_reach)
+    or shape.all(point => point.along(back) >= back_reach)
+}
+
+// Two convex shapes are apart exactly when they're apart along the normal of some side of one of
+// them. This tries the obstacle's own sides.
+inline fn Obstacle.has_side_facing(self, shape: [Point]) -> Bool {
+  @is_apart_along(Vector { x: 1, y: 0 }, shape)
+    or @is_apart_along(Vector { x: 0, y: 1 }, shape)
+    or (self is :barrier(barrier) and @is_apart_along(barrier.normal(), shape))
+}
+
+// Whether a runner can go along `stretch` without hitting the obstacle.
+pub fn Obstacle.lets_pass(self, stretch: Segment) -> Bool {
+  ends = [stretch.from, stretch.to]
+  @has_side_facing(ends) or @is_apart_along(stretch.normal(), ends)
+}
