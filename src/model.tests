@@ -116,3 +116,28 @@ pub fn World.free_points(self) -> List<Point> {
 
   points
 }
+
+pub fn distance(a: Point, b: Point) -> F64 {
+  F64((a.x - b.x) * (a.x - b.x) + (a.y - b.y) * (a.y - b.y)).sqrt()
+}
+
+// The length in centimeters of the shortest way from `from` to each free point that can be reached,
+// for a runner who may turn at any point of the lattice.
+pub fn World.distances_from(self, from: Point) -> Map<Point, F64> {
+  (fences, points) = (@fences(), @free_points())
+  var best = Map.of_pairs([(from, 0.0)]), waiting = Deque<Point>()
+  waiting.push_back(from)
+  while waiting.pop_front() is some(here) {
+    so_far = best.get(here) else panic("it was reached")
+    for to in points {
+      cm = so_far + distance(here, to)
+      is_shorter = best.get(to) is not some(known) or cm < known - 1e-9
+      if is_shorter and @allows(fences, Segment { from: here, to }) {
+        best[to] = cm
+        waiting.push_back(to)
+      }
+    }
+  }
+
+  best
+}

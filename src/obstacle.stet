@@ -1,6 +1,6 @@
 // What runners have to go round. All of the arithmetic is exact, so a line that just grazes a
 // corner is always told from one that clips it.
-import ./geometry { map_size, Point, Segment, Vector }
+import ./geometry { Coordinate, map_size, Point, Segment, Vector }
 
 // A runner is a square that reaches this many centimeters to the north, south, east and west of the
 // line. It may touch an obstacle, but not overlap one.
@@ -45,4 +45,38 @@ inline fn Obstacle.has_side_facing(self, shape: [Point]) -> Bool {
 pub fn Obstacle.lets_pass(self, stretch: Segment) -> Bool {
   ends = [stretch.from, stretch.to]
   @has_side_facing(ends) or @is_apart_along(stretch.normal(), ends)
+}
+
+// Where the line goes when a runner rounds a corner as tightly as they can. `outward` points away
+// from the obstacle, diagonally.
+pub data Corner { at: Point, outward: Vector }
+
+// Leaves out any that are off the map. Some of a barrier's may be inside its own clearance.
+pub fn Obstacle.corners(self) -> List<Corner> {
+  var corners = List<Corner>()
+  for (east, north) in [(1, 1), (-1, 1), (-1, -1), (1, -1)] {
+    tips: List<(Int, Int)> = match self {
+      :block(block) => [
+        (
+          if east > 0 { block.east } else { block.west },
+          if north > 0 { block.north } else { block.south },
+        ),
+      ]
+      :barrier(Segment { from, to }) => [(from.x, from.y), (to.x, to.y)]
+    }
+
+    for (tip_x, tip_y) in tips {
+      x = Coordinate.of(tip_x + east * clearance) else continue
+      y = Coordinate.of(tip_y + north * clearance) else continue
+      corners.push(Corner { at: Point { x, y }, outward: Vector { x: east, y: north } })
+    }
+  }
+
+  corners
+}
+
+// A taut line only brushes past a corner, so it never heads straight into one or out of it.
+pub fn Corner.can_bend_toward(self, next: Point) -> Bool {
+  heading = @at.toward(next)
+  heading.x * heading.y * @outward.x * @outward.y <= 0
 }
