@@ -1,5 +1,6 @@
 // Towns that several tests share.
-import ./geometry { Coordinate, Point }
+import ./course { Route }
+import ./geometry { Coordinate, Point, Segment }
 import ./town { Landmark, Street, Town }
 
 pub fn at(x: Coordinate, y: Coordinate) -> Point { Point { x, y } }
@@ -28,3 +29,17 @@ pub fn ladder() -> Town {
     max_barriers: 3,
   }
 }
+
+// The ladder, with landmarks at the two ends of High Road.
+pub fn ladder_with_sights() -> Town {
+  mill = Landmark { name: "Mill", at: at(20_500, 5500) }
+  Town { ..ladder(), landmarks: [mill, Landmark { name: "Well", at: at(500, 5500) }] }
+}
+
+// Up West Lane, along High Road and down East Lane.
+pub fn high_route() -> Route {
+  [at(500, 500), at(500, 5500), at(20_500, 5500), at(20_500, 500)]
+}
+
+// Closes Low Road.
+pub fn across_low_road(x: Coordinate) -> Segment { Segment { from: at(x, 0), to: at(x, 1000) } }

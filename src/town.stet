@@ -15,10 +15,12 @@ pub data Street {
 
 pub data Landmark { name: Name, at: Point }
 
+pub const most_barriers = 40
+
 pub type Streets = List<Street> where 1 <= it.size <= 60
 pub type Landmarks = List<Landmark> where it.size <= 12
 pub type Target = Int where 1 <= it <= 100_000_000  // 1,000 km
-pub type BarrierCount = Int where 0 <= it <= 40
+pub type BarrierCount = Int where 0 <= it <= most_barriers
 
 pub data Town {
   name: Name,
