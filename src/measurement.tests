@@ -1,0 +1,74 @@
+import random
+import ./model
+import ./samples { across_low_road, at, high_route, ladder, ladder_with_sights }
+import ./town { Landmark }
+
+fn points_of(tape: Tape) -> List<Point> {
+  tape.sections.first_items(1).map(section => section.from)
+    + tape.sections.map(section => section.to)
+}
+
+test "runners ignore a route that no barrier holds them to" {
+  expect measure(ladder(), Course { route: high_route(), barriers: [] }).line.total_cm == 20_000
+}
+
+test "a barrier makes the course longer" {
+  course = Course { route: high_route(), barriers: [across_low_road(5000)] }
+  line = measure(ladder(), course).line
+
+  // These are 4554.32, 9060, 4167.40 and 9541.58 cm long.
+  expect line.sections.map(section => section.cm) == [4554, 9060, 4167, 9542]
+  expect line.total_cm == 27_323 and line.turns() == 3
+}
+
+test "runners pass the landmarks in the route's order" {
+  line = measure(ladder_with_sights(), Course { route: high_route(), barriers: [] }).line
+  expect points_of(line) == high_route() and line.total_cm == 30_000
+}
+
+test "a loop with no landmark has no length" {
+  course = Course { route: [at(500, 500), at(900, 500), at(500, 500)], barriers: [] }
+  line = measure(Town { ..ladder(), finish: at(500, 500) }, course).line
+  expect line.total_cm == 0 and line.sections.is_empty()
+}
+
+// A random walk through the model's world, with landmarks at two of its points.
+fn random_course(edit rng: random.Rng, world: model.World) -> (Town, Course)? {
+  (fences, free) = (world.fences(), world.free_points())
+  var route: List<Point> = [try rng.choice(free)]
+  for _ in 0..1 + rng.below(15) {
+    from = route[route.size - 1]
+    route.push(try rng.choice(free.filter(to => world.allows(fences, Segment { from, to }))))
+  }
+
+  landmarks = List.filled_by(rng.below(3), i => {
+    Landmark { name: "Landmark {i}", at: route[rng.below(route.size)] }
+  })
+
+  (start, finish) = (route[0], route[route.size - 1])
+  town = Town { ..ladder(), streets: world.streets, start, finish, landmarks }
+  (town, Course { route, barriers: world.barriers })
+}
+
+test "the total is the model's shortest way past the landmarks, rounded down" (seed: u32) {
+  set_time_limit(120s)
+  var rng = random.new(seed)
+  world = model.random_world(edit rng)
+  (town, course) = random_course(edit rng, world) else return
+  expect course.fault(town) is none
+
+  sights = town.landmarks.map(landmark => landmark.at).sorted_by(at => course.route.find(at) else 0)
+  var here = town.start, cm = 0.0
+  for stop in sights + [town.finish] {
+    cm += world.distances_from(here).get(stop) else panic("the route gets there")
+    here = stop
+  }
+
+  line = measure(town, course).line
+  expect F64(line.total_cm) <= cm + 1e-9 and cm < F64(line.total_cm) + 1.0
+  if line.total_cm > 0 {
+    points = points_of(line)
+    expect points.first() == some(town.start) and points.last() == some(town.finish)
+    expect sights.all(sight => points.has(sight))
+  }
+}

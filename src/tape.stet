@@ -1,0 +1,42 @@
+// Reads a line's length off in whole centimeters.
+import json { Json }
+import server/store
+import ./geometry { Point }
+import ./length { nm_per_cm }
+
+pub data Section { from: Point, to: Point, cm: Int }
+
+pub type Tape { pub readonly total_cm: Int, pub readonly sections: List<Section> }
+  claim @sections.sum(section => section.cm) == @total_cm
+
+pub Tape is Json
+pub Tape is store.Row
+
+// One tape runs along the whole line, and is read at each point, rounding down. A section is the
+// difference between two readings. Rounding each by itself would lose up to a centimeter every
+// time.
+pub fn Tape.along(line: [Point]) -> Tape {
+  var sections = List<Section>(), nm = 0, total_cm = 0
+  for i in 1..line.size {
+    (from, to) = (line[i - 1], line[i])
+    nm += length.between(from, to)
+    reading = nm / nm_per_cm
+    sections.push(Section { from, to, cm: reading - total_cm })
+    total_cm = reading
+  }
+
+  Tape { total_cm, sections }
+}
+
+// How often the line changes direction.
+pub fn Tape.turns(self) -> Int {
+  var turns = 0
+  for i in 1..@sections.size {
+    (before, after) = (@sections[i - 1], @sections[i])
+    (a, b) = (before.from.toward(before.to), after.from.toward(after.to))
+    goes_straight_on = a.x * b.y == a.y * b.x and a.x * b.x + a.y * b.y > 0
+    if not goes_straight_on { turns += 1 }
+  }
+
+  turns
+}
