@@ -25,3 +25,9 @@ pub fn Vector.opposite(self) -> Vector { Vector { x: -@x, y: -@y } }
 
 // A vector at a right angle to the segment.
 pub fn Segment.normal(self) -> Vector { Vector { x: @from.y - @to.y, y: @to.x - @from.x } }
+
+// Returns 1 if going from `a` by `b` to `c` turns left, -1 if it turns right, and 0 if they're in
+// line.
+pub fn turn(a: Point, b: Point, c: Point) -> Int {
+  ((b.x - a.x) * (c.y - a.y) - (b.y - a.y) * (c.x - a.x)).sign()
+}

@@ -34,13 +34,7 @@ test "a loop with no landmark has no length" {
 
 // A random walk through the model's world, with landmarks at two of its points.
 fn random_course(edit rng: random.Rng, world: model.World) -> (Town, Course)? {
-  (fences, free) = (world.fences(), world.free_points())
-  var route: List<Point> = [try rng.choice(free)]
-  for _ in 0..1 + rng.below(15) {
-    from = route[route.size - 1]
-    route.push(try rng.choice(free.filter(to => world.allows(fences, Segment { from, to }))))
-  }
-
+  route = try world.random_walk(edit rng)
   landmarks = List.filled_by(rng.below(3), i => {
     Landmark { name: "Landmark {i}", at: route[rng.below(route.size)] }
   })

@@ -141,3 +141,15 @@ pub fn World.distances_from(self, from: Point) -> Map<Point, F64> {
 
   best
 }
+
+// Returns none if there's nowhere to stand.
+pub fn World.random_walk(self, edit rng: random.Rng) -> List<Point>? {
+  (fences, free) = (@fences(), @free_points())
+  var walk: List<Point> = [try rng.choice(free)]
+  for _ in 0..1 + rng.below(30) {
+    from = walk[walk.size - 1]
+    walk.push(try rng.choice(free.filter(to => @allows(fences, Segment { from, to }))))
+  }
+
+  walk
+}

@@ -80,3 +80,10 @@ pub fn Corner.can_bend_toward(self, next: Point) -> Bool {
   heading = @at.toward(next)
   heading.x * heading.y * @outward.x * @outward.y <= 0
 }
+
+// Whether the obstacle or its clearance covers any of the inside of a triangle that isn't flat.
+pub fn Obstacle.intrudes_on(self, a: Point, b: Point, c: Point) -> Bool {
+  triangle = [a, b, c]
+  sides = [Segment { from: a, to: b }, Segment { from: b, to: c }, Segment { from: c, to: a }]
+  not @has_side_facing(triangle) and not sides.any(side => @is_apart_along(side.normal(), triangle))
+}
