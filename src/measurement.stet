@@ -4,23 +4,37 @@ import ./course { Course }
 import ./geometry { Point, Segment }
 import ./ground { Ground }
 import ./network { Network }
+import ./length { nm_per_cm }
+import ./shortcuts { Shortcut }
 import ./tape { Tape }
+import ./taut
 import ./town { Town }
 
-pub data Measurement { line: Tape }
+pub data Measurement {
+  line: Tape,     // where the runners go
+  route_cm: Int,  // how long it would be if they kept to the route, and only cut its corners
+  shortcuts: List<Shortcut>,
+}
+
 pub Measurement is Json
 
 // The course must have no fault.
 pub fn measure(town: Town, course: Course) -> Measurement {
   network = Network(Ground(town.streets, course.barriers))
-  var line: List<Point> = [town.start]
-  for leg in course.legs(town) {
-    shortest = network.shortest_line(leg[0], leg[leg.size - 1])
-      else panic("the route itself is a way through")
-    line.extend(shortest[1..])
+  legs = course.legs(town).map(leg => taut.pull(network.ground, leg))
+  Measurement {
+    line: runners_line(network, legs),
+    route_cm: legs.sum(leg => length.of_line(leg)) / nm_per_cm,
+    shortcuts: legs.flat_map(leg => shortcuts.on_leg(town, network, leg)),
   }
+}
 
-  line.dedup()  // A leg that ends where it began has no sections.
+fn runners_line(network: Network, legs: [List<Point>]) -> Tape {
+  var line = legs.flat_map(leg => {
+    network.shortest_line(leg[0], leg[leg.size - 1]) else panic("the leg itself is a way through")
+  })
+
+  line.dedup()  // Each leg begins where the last one ended.
   tape = Tape.along(line)
 
   // This keeps a slip in the search from ever being reported.
@@ -29,5 +43,5 @@ pub fn measure(town: Town, course: Course) -> Measurement {
   })
 
   if not is_legal { panic("the measured line hits an obstacle") }
-  Measurement { line: tape }
+  tape
 }

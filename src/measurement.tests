@@ -66,3 +66,20 @@ test "the total is the model's shortest way past the landmarks, rounded down" (s
     expect sights.all(sight => points.has(sight))
   }
 }
+
+test "a course has shortcuts exactly when runners beat its route, and each is real" (seed: u32) {
+  set_time_limit(120s)
+  var rng = random.new(seed)
+  world = model.random_world(edit rng)
+  (town, course) = random_course(edit rng, world) else return
+  (Measurement { line, route_cm, shortcuts }, fences) = (measure(town, course), world.fences())
+  lost_cm = route_cm - line.total_cm
+  expect lost_cm >= 0
+  if lost_cm > 1 { expect not shortcuts.is_empty() }
+  expect shortcuts.sum(shortcut => shortcut.saves_cm) <= lost_cm + shortcuts.size
+  for Shortcut { line: way, .. } in shortcuts {
+    for i in 1..way.size {
+      expect world.allows(fences, Segment { from: way[i - 1], to: way[i] })
+    }
+  }
+}

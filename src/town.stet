@@ -33,3 +33,18 @@ pub data Town {
 }
 
 pub Town is Json
+
+// Names the street at the middle of each stretch of a legal line, leaving out repeats in a row.
+pub fn Town.streets_along(self, line: [Point]) -> List<Name> {
+  var names = List<Name>()
+  for i in 1..line.size {
+    (x, y) = ((line[i - 1].x + line[i].x) / 2, (line[i - 1].y + line[i].y) / 2)
+    street = @streets.first_where(
+      each => each.west <= x < each.east and each.south <= y < each.north
+    ) else panic("a legal line is on the street")
+    names.push(street.name)
+  }
+
+  names.dedup()
+  names
+}
