@@ -4,7 +4,8 @@ import json
 import server/access_test { Customer }
 import server/request_search
 import server/scenarios { TestClient, anonymous, as_user, day, kill, start, wait }
-import ./samples { ladder }
+import ./samples { at, ladder, ladder_with_sights }
+import ./town { Town }
 
 fn with_server(scenario: fn()) {
   scenarios.run(
@@ -43,6 +44,41 @@ test "a street with no width, or off the map, is refused" with scenarios {
   })
 }
 
+// Returns the town's path.
+fn post_town(town: Town) -> Text {
+  "/towns/{log_in("measurer").post("/towns", json.encode(town)).text_at("id")}"
+}
+
+test "anyone can read a town after a crash, and the newest is listed first" with scenarios {
+  with_server(() => {
+    path = post_town(ladder())
+    _ = post_town(Town { ..ladder(), name: "Next week" })
+    kill()
+    start([])
+    expect anonymous().get(path).json_at("town") == json.encode(ladder())
+    expect anonymous().get("/towns/nowhere").status() == 404
+
+    first = anonymous().get("/towns?limit=1")
+    expect first.text_at("items.0.name") == "Next week"
+    expect anonymous().get("/towns?from={first.text_at("next")}").text_at("items.0.name")
+      == "Ladder"
+  })
+}
+
+test "a town that can't be run is refused, with the place at fault" with scenarios {
+  with_server(() => {
+    measurer = log_in("measurer")
+    indoors = measurer.post("/towns", json.encode(Town { ..ladder(), finish: at(5000, 3000) }))
+    expect indoors.status() == 422 and indoors.text_at("error") == "off_street"
+    expect indoors.text_at("field") == "finish"
+
+    two_roads = Town { ..ladder_with_sights(), streets: copy ladder().streets[..2] }
+    cut_off = measurer.post("/towns", json.encode(two_roads))
+    expect cut_off.status() == 422 and cut_off.text_at("error") == "unreachable"
+    expect cut_off.text_at("field") == "landmarks[0]"
+  })
+}
+
 // Creates one player. The next two tests find each route by themselves.
 fn set_up_customer(name: Str) -> Customer {
   (player, measurer) = (sign_up(name), log_in("measurer"))
@@ -52,7 +88,11 @@ fn set_up_customer(name: Str) -> Customer {
 
 test "each route keeps players apart" with scenarios {
   set_time_limit(5m)
-  access_test.run(with_server, set_up_customer)
+  access_test.run(with_server, set_up_customer, [
+    // Towns are public.
+    :shared("GET /towns"),
+    :shared("GET /towns/:town_id"),
+  ])
 }
 
 test "no sequence of requests breaks a rule" (seed: request_search.Seed) with scenarios {
