@@ -3,8 +3,13 @@
 import json
 import server/access_test { Customer }
 import server/request_search
-import server/scenarios { TestClient, anonymous, as_user, day, kill, start, wait }
-import ./samples { at, ladder, ladder_with_sights }
+import server/scenarios {
+  TestClient, anonymous, as_user, day, kill, move_clock, start, stored_rows, wait,
+}
+import server/two_worlds
+import ./course { Course, Route }
+import ./geometry { Coordinate }
+import ./samples { across_low_road, at, high_route, ladder, ladder_with_sights }
 import ./town { Town }
 
 fn with_server(scenario: fn()) {
@@ -79,11 +84,84 @@ test "a town that can't be run is refused, with the place at fault" with scenari
   })
 }
 
+// The high route, with Low Road closed at each of these distances from the west.
+fn course_closing(xs: [Coordinate]) -> Text {
+  json.encode(Course { route: high_route(), barriers: xs.map(x => across_low_road(x)) })
+}
+
+test "a later course replaces tonight's, and only its player sees it" with scenarios {
+  with_server(() => {
+    (town, ann) = (post_town(ladder()), sign_up("ann"))
+    expect ann.put("{town}/course", course_closing([])).status() == 200
+    entered = ann.put("{town}/course", course_closing([5000]))
+    expect entered.text_at("night") == "2027-03-01"
+    expect entered.text_at("due_at") == "2027-03-02T00:00:00.000Z"
+
+    mine = ann.get("{town}/courses")
+    expect mine.int_at("items.size") == 1
+      and mine.json_at("items.0.course") == course_closing([5000])
+    for other in [sign_up("bo"), log_in("measurer")] {
+      expect other.get("{town}/courses").int_at("items.size") == 0
+    }
+  })
+}
+
+test "a course with a fault is refused, and tonight's stands" with scenarios {
+  with_server(() => {
+    (town, ann) = (post_town(ladder_with_sights()), sign_up("ann"))
+    expect ann.put("{town}/course", course_closing([])).status() == 200
+    (a, b, c, d) = (at(500, 500), at(500, 5500), at(20_500, 5500), at(20_500, 500))
+    faults: List<(Route, Text, Text)> = [
+      ([b, c, d], "wrong_start", "route"),
+      ([a, b, c], "wrong_finish", "route"),
+      ([a, d], "missed_landmark", "route"),
+      ([a, b, d, c, d], "blocked", "route[1]"),
+    ]
+
+    for (route, code, field) in faults {
+      reply = ann.put("{town}/course", json.encode(Course { route, barriers: [] }))
+      expect (reply.status(), reply.text_at("error"), reply.text_at("field")) == (422, code, field)
+    }
+
+    too_many = ann.put("{town}/course", course_closing([2000, 3000, 4000, 5000]))
+    expect too_many.status() == 422 and too_many.text_at("error") == "too_many_barriers"
+    expect ann.put("/towns/nowhere/course", course_closing([])).status() == 404
+    expect ann.get("{town}/courses").json_at("items.0.course") == course_closing([])
+  })
+}
+
+test "a town takes courses until its seventh midnight" with scenarios {
+  with_server(() => {
+    (town, ann) = (post_town(ladder()), sign_up("ann"))
+    move_clock(day * 6 + 14h + 59m)
+    expect ann.put("{town}/course", course_closing([])).text_at("night") == "2027-03-07"
+    move_clock(1m)
+    late = ann.put("{town}/course", course_closing([]))
+    expect late.status() == 409 and late.text_at("error") == "closed"
+  })
+}
+
+test "nobody else can tell that Ann has entered a course" with scenarios {
+  two_worlds.run(with_server, worlds => {
+    (town, ann, bo) = (post_town(ladder()), sign_up("ann"), sign_up("bo"))
+    _ = worlds.secretly(
+      owner: ann,
+      outsiders: [bo, anonymous()],
+      () => ann.put("{town}/course", course_closing([5000])),
+    )
+  })
+}
+
 // Creates one player. The next two tests find each route by themselves.
 fn set_up_customer(name: Str) -> Customer {
-  (player, measurer) = (sign_up(name), log_in("measurer"))
-  _ = measurer.post("/towns", json.encode(ladder()))
-  Customer { people: [player], staff: [measurer], staff_only: ["POST /towns"] }
+  (player, spare) = (sign_up(name), log_in(name))
+  _ = player.put("{post_town(ladder())}/course", course_closing([5000]))
+  Customer {
+    people: [player],
+    staff: [log_in("measurer")],
+    staff_only: ["POST /towns"],
+    leavers: [(spare, spare.new_request("POST", "/logout", ""))],
+  }
 }
 
 test "each route keeps players apart" with scenarios {
@@ -92,6 +170,8 @@ test "each route keeps players apart" with scenarios {
     // Towns are public.
     :shared("GET /towns"),
     :shared("GET /towns/:town_id"),
+    :outlives_removal("GET /towns/:town_id"),
+    :shared_input("/towns/:town_id/*", "town_id"),
   ])
 }
 

@@ -1,0 +1,18 @@
+// Who may look inside a private row. A player's courses are theirs alone, even after the week ends.
+import server/http
+import server/private_rows { Private, Reader }
+
+pub check Viewer { reader: Reader }
+
+pub fn viewer_for(caller: http.SignedIn<Text>) -> Viewer {
+  claim result.reader.owner == caller.id
+
+  Viewer { reader: private_rows.read_as(caller.id) }
+}
+
+// Returns none if the row is someone else's.
+pub fn Viewer.open<T: Copy + Owned>(self, stored: Private<T>) -> T? {
+  claim if result is not none { stored.owner == @reader.owner }
+
+  stored.read(@reader)
+}

@@ -1,0 +1,78 @@
+// The routes for a player's own courses.
+import error
+import json { Json }
+import time { Date }
+import server/http { Request, Response, SignedIn }
+import server/private_rows { Private }
+import server/verbs { Verbs }
+import ./access
+import ./calendar
+import ./course { Course, Fault }
+import ./state { database, Entry }
+
+pub fn add_routes(edit router: http.Router<Text>) {
+  router.write("PUT /towns/:town_id/course", submit)
+  router.read("GET /towns/:town_id/courses", list)
+}
+
+data EntryReply is Json { night: Date, due_at: Moment, course: Course }
+
+fn refusal(fault: Fault) -> error.Error {
+  (field, reason): (Text, error.Error) = match fault {
+    :too_many_barriers =>
+      ("barriers", error.new(422, "the town doesn't allow so many", code: "too_many_barriers"))
+    :wrong_start => ("route", error.new(422, "it has to begin at the start", code: "wrong_start"))
+    :wrong_finish => ("route", error.new(422, "it has to end at the finish", code: "wrong_finish"))
+    :misses_landmark(i) => (
+      "route",
+      error.new(422, "it needs a point at the town's landmarks[{i}]", code: "missed_landmark"),
+    )
+    :blocked_after(i) => (
+      "route[{i}]",
+      error.new(
+        422,
+        "the way to the next point is within 30 cm of a curb or a barrier",
+        code: "blocked",
+      ),
+    )
+  }
+
+  error.with_field(reason, field)
+}
+
+// Enters a course for tonight, in place of any that was entered earlier today. The reply says
+// nothing about its length.
+fn submit(player: SignedIn<Text>, request: Request, town_id: Str, course: Course) -> Response {
+  // A town never changes, so this needn't hold up other writers.
+  week = error.found(database.state().weeks.get(town_id))
+  if course.fault(week.town) is some(fault) { fail refusal(fault) }
+
+  database.write(request, player, (state, tx) => {
+    if not state.is_open(town_id, tx.now) {
+      fail error.conflict("this town's week is over", code: "closed")
+    }
+
+    night = calendar.tonight(tx.now)
+    entry = Entry { course, submitted_at: tx.now }
+    state.entries.put((tx.user_id, town_id, night), Private(tx.user_id, entry))
+    http.json_of(200, EntryReply { night, due_at: calendar.midnight(night), course })
+  })
+}
+
+data EntriesReply is Json { items: List<EntryReply> }
+
+// There's at most one for each night of the week, so this has no pages.
+fn list(player: SignedIn<Text>, request: Request, town_id: Str) -> EntriesReply {
+  database.read(request, state => {
+    if not state.weeks.has(town_id) { fail error.not_found() }
+    viewer = access.viewer_for(player)
+    var items = List<EntryReply>()
+    for row in state.entries.all().under((player.id, town_id)) {
+      (_, _, night) = row.key()
+      entry = viewer.open(row.value()) else panic("an entry belongs to the player in its key")
+      items.push(EntryReply { night, due_at: calendar.midnight(night), course: entry.course })
+    }
+
+    EntriesReply { items }
+  })
+}
