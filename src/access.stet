@@ -1,6 +1,9 @@
 // Who may look inside a private row. A player's courses are theirs alone, even after the week ends.
 import server/http
 import server/private_rows { Private, Reader }
+import server/saved_state { Operator }
+import ./course { Course }
+import ./state { Entry }
 
 pub check Viewer { reader: Reader }
 
@@ -15,4 +18,10 @@ pub fn Viewer.open<T: Copy + Owned>(self, stored: Private<T>) -> T? {
   claim if result is not none { stored.owner == @reader.owner }
 
   stored.read(@reader)
+}
+
+// Only the nightly job has the Operator, so no route can call this.
+pub fn course_to_measure(_operator: Operator, stored: Private<Entry>) -> Course {
+  entry = stored.read(private_rows.read_as(stored.owner)) else panic("an owner can read their row")
+  entry.course
 }

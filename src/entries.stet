@@ -8,14 +8,16 @@ import server/verbs { Verbs }
 import ./access
 import ./calendar
 import ./course { Course, Fault }
-import ./state { database, Entry }
+import ./measurement { Measurement }
+import ./state { database, Entry, EntryKey }
 
 pub fn add_routes(edit router: http.Router<Text>) {
   router.write("PUT /towns/:town_id/course", submit)
   router.read("GET /towns/:town_id/courses", list)
 }
 
-data EntryReply is Json { night: Date, due_at: Moment, course: Course }
+data EntryReply { night: Date, due_at: Moment, course: Course, measurement: Measurement? }
+EntryReply is Json { writes_null = true }
 
 fn refusal(fault: Fault) -> error.Error {
   (field, reason): (Text, error.Error) = match fault {
@@ -53,9 +55,17 @@ fn submit(player: SignedIn<Text>, request: Request, town_id: Str, course: Course
     }
 
     night = calendar.tonight(tx.now)
-    entry = Entry { course, submitted_at: tx.now }
-    state.entries.put((tx.user_id, town_id, night), Private(tx.user_id, entry))
-    http.json_of(200, EntryReply { night, due_at: calendar.midnight(night), course })
+    due_at = calendar.midnight(night)
+    key: EntryKey = (tx.user_id, town_id, night)
+
+    // This only happens if the clock has been set back past a midnight.
+    if state.is_sealed(key) {
+      fail error.conflict("you've had tonight's measurement", code: "sealed")
+    }
+
+    state.entries.put(key, Private(tx.user_id, Entry { course, submitted_at: tx.now }))
+    state.unsealed.put(key, due_at)
+    http.json_of(200, EntryReply { night, due_at, course, measurement: none })
   })
 }
 
@@ -70,7 +80,12 @@ fn list(player: SignedIn<Text>, request: Request, town_id: Str) -> EntriesReply 
     for row in state.entries.all().under((player.id, town_id)) {
       (_, _, night) = row.key()
       entry = viewer.open(row.value()) else panic("an entry belongs to the player in its key")
-      items.push(EntryReply { night, due_at: calendar.midnight(night), course: entry.course })
+      measurement = state.measurements.get(row.key()).map(stored => {
+        viewer.open(stored) else panic("a measurement belongs to the player in its key")
+      })
+
+      due_at = calendar.midnight(night)
+      items.push(EntryReply { night, due_at, course: entry.course, measurement })
     }
 
     EntriesReply { items }

@@ -1,6 +1,7 @@
 // These tests run the real server on a simulated network, disk and clock. Each begins on Monday
 // 2027-03-01, just after 09:00 UTC.
 import json
+import tasks
 import server/access_test { Customer }
 import server/request_search
 import server/scenarios {
@@ -138,6 +139,113 @@ test "a town takes courses until its seventh midnight" with scenarios {
     move_clock(1m)
     late = ann.put("{town}/course", course_closing([]))
     expect late.status() == 409 and late.text_at("error") == "closed"
+  })
+}
+
+// Goes on to the same time tomorrow, and lets the night's work finish.
+fn pass_a_night() {
+  move_clock(day)
+  wait(5s)
+}
+
+// The length of each of the player's courses, or none for one that hasn't been measured.
+fn totals(player: TestClient, town: Str) -> List<Int?> {
+  mine = player.get("{town}/courses")
+  List.filled_by(mine.int_at("items.size"), i => {
+    if mine.json_at("items.{i}.measurement") == "null" { return none }
+    some(mine.int_at("items.{i}.measurement.line.total_cm"))
+  })
+}
+
+test "the day's last course is measured at midnight, and not before" with scenarios {
+  with_server(() => {
+    (town, ann) = (post_town(ladder()), sign_up("ann"))
+    _ = ann.put("{town}/course", course_closing([]))
+    _ = ann.put("{town}/course", course_closing([5000]))
+    move_clock(14h + 59m)
+    wait(50s)
+    expect totals(ann, town) == [none]
+    wait(15s)
+    expect totals(ann, town) == [some(27_323)]
+
+    mine = ann.get("{town}/courses")
+    expect mine.int_at("items.0.measurement.line.sections.3.cm") == 9542
+    expect mine.int_at("items.0.measurement.route_cm") == 28_168
+    expect mine.text_at("items.0.measurement.shortcuts.0.streets.1") == "Mid Lane"
+
+    _ = ann.put("{town}/course", course_closing([5000, 15_000]))
+    wait(1m)
+    expect totals(ann, town) == [some(27_323), none]
+    pass_a_night()
+    pass_a_night()
+    expect totals(ann, town) == [some(27_323), some(28_168)]
+  })
+}
+
+test "a course is measured though the server was down until after the week" with scenarios {
+  with_server(() => {
+    (town, ann) = (post_town(ladder()), sign_up("ann"))
+    _ = ann.put("{town}/course", course_closing([]))
+    kill()
+    move_clock(day * 9)
+    start([])
+    wait(5s)
+    expect totals(ann, town) == [some(20_000)]
+  })
+}
+
+test "setting the clock back doesn't give a second measurement" with scenarios {
+  with_server(() => {
+    (town, ann) = (post_town(ladder()), sign_up("ann"))
+    _ = ann.put("{town}/course", course_closing([]))
+    pass_a_night()
+    move_clock(-24h)
+    again = ann.put("{town}/course", course_closing([5000]))
+    expect again.status() == 409 and again.text_at("error") == "sealed"
+  })
+}
+
+test "courses that race each other and midnight get one true measurement a night" with scenarios {
+  with_server(() => {
+    (town, ann) = (post_town(ladder()), sign_up("ann"))
+    courses = [course_closing([]), course_closing([5000]), course_closing([5000, 15_000])]
+    simulate(only: [], () => {
+      _ = tasks.map_index(4, i => {
+        if i == 3 {
+          move_clock(day)
+        } else {
+          expect ann.put("{town}/course", courses[i]).status() == 200
+        }
+      })
+    })
+
+    pass_a_night()
+    (mine, measured) = (ann.get("{town}/courses"), totals(ann, town))
+    expect 1 <= measured.size <= 2
+    for i, total in measured {
+      which = courses.find(mine.json_at("items.{i}.course")) else panic("nobody sent that course")
+      expect total == some([20_000, 27_323, 28_168][which])
+    }
+  })
+}
+
+test "whatever fails, a course that was accepted is measured" with scenarios {
+  set_time_limit(5m)
+  with_server(() => {
+    (town, ann) = (post_town(ladder()), sign_up("ann"))
+    reply = simulate(() => {
+      sent = ann.put("{town}/course", course_closing([5000]))
+      pass_a_night()
+      sent
+    })
+
+    wait(2m)
+    if reply.end is :status(200) { expect totals(ann, town) == [some(27_323)] }
+
+    // A request whose reply was lost may not have been saved, or may have arrived after midnight.
+    pass_a_night()
+    measured = totals(ann, town)
+    expect measured == [some(27_323)] or (measured.is_empty() and reply.end is not :status(200))
   })
 }
 

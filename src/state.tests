@@ -1,13 +1,23 @@
 // These tests break each rule in `State.rules` on purpose. The routes never do, so nothing else
 // would notice if a rule were weakened or removed.
-import ./samples { high_route, ladder }
+import ./geometry { Coordinate }
+import ./samples { at, high_route, ladder }
+import ./tape { Tape }
 
 fn week() -> Week { Week { town: ladder(), closes_at: Moment.epoch() + 168h } }
 
-// Returns whether the rules let `user_id` make this edit, starting from a State with one town.
+fn with_one_town() -> State {
+  var state = State {}
+  state.weeks.insert("ladder", week())
+  state
+}
+
 fn is_allowed(user_id: Str, make_edit: fn(edit State)) -> Bool {
-  var before = State {}
-  before.weeks.insert("ladder", week())
+  is_allowed_from(with_one_town(), user_id, make_edit)
+}
+
+// Returns whether the rules let `user_id` make this edit, on the town's first day.
+fn is_allowed_from(before: State, user_id: Str, make_edit: fn(edit State)) -> Bool {
   role = if user_id == "measurer" { measurer_role } else { 0 }
   var after = copy before, tx = saved_state.fake_tx(user_id, Moment.epoch(), role)
   make_edit(edit after)
@@ -50,4 +60,40 @@ test "a player can change only their own courses" {
 test "a course is entered for tonight, in a town that's open" {
   expect not is_allowed("ann", state => enter(edit state, key(each(-1, 1))))
   expect not is_allowed("ann", state => enter(edit state, key(0, "nowhere")))
+}
+
+// Ann has entered a course for the first night.
+fn with_entry(is_sealed: Bool) -> State {
+  var state = with_one_town()
+  enter(edit state, key(0))
+  if not is_sealed { state.unsealed.put(key(0), Moment.epoch() + 24h) }
+  state
+}
+
+test "a sealed course can't be replaced" {
+  is_sealed = each(false, true)
+  entry = Entry {
+    course: Course { route: high_route(), barriers: [] },
+    submitted_at: Moment.epoch() + 1s,
+  }
+
+  replaced = is_allowed_from(with_entry(is_sealed), "ann", state => {
+    state.entries.put(key(0), Private("ann", entry))
+  })
+
+  expect replaced == not is_sealed
+}
+
+fn put_measurement(edit state: State, cm: Coordinate) {
+  measured = Measurement { line: Tape.along([at(0, 0), at(cm, 0)]), route_cm: cm, shortcuts: [] }
+  state.measurements.put(key(0), Private("ann", measured))
+}
+
+test "a course is measured once, after it's sealed" {
+  var sealed = with_entry(true)
+  expect is_allowed_from(sealed, "ann", state => put_measurement(edit state, 1))
+  expect not is_allowed_from(with_entry(false), "ann", state => put_measurement(edit state, 1))
+  put_measurement(edit sealed, 1)
+  expect not is_allowed_from(sealed, "ann", state => put_measurement(edit state, 2))
+  expect not is_allowed_from(sealed, "ann", state => state.measurements.remove(key(0)))
 }

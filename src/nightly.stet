@@ -1,0 +1,71 @@
+// The night's work. At midnight each entry is sealed, and then a job measures it. Measuring can
+// take seconds, so it isn't done inside a change, where it would hold up every player.
+import cores
+import error
+import json { Json }
+import tasks
+import time { Date }
+import server/http
+import server/jobs
+import server/saved_state { Operator, Tx }
+import ./access
+import ./measurement { Measurement }
+import ./state { database, EntryKey, State }
+
+data Sealed { player: Text, town_id: Text, night: Date }
+Sealed is Json { is_saved = true }
+
+fn Sealed.key(self) -> EntryKey { (@player, @town_id, @night) }
+
+data ToMeasure {}
+
+ToMeasure is jobs.Queue {
+  name = "measurements"
+  Value = Sealed
+}
+
+// A player is owed their measurement, so a job is never given up.
+const job_options = jobs.Options {
+  give_up: :not_ever,
+  max_concurrent: 2,
+  try_timeout: 10m,
+  limits: tasks.Limits { cpu: :total(5m) },
+}
+
+pub fn add_jobs(edit router: http.Router<Text>) {
+  router.background(() => {
+    jobs.when_due(database, state => state.unsealed.times(it => it.midnight), seal)
+  })
+
+  database.background(edit router, operator => {
+    ToMeasure {}.run(
+      database,
+      :exact,
+      job => measure(operator, job.value),
+      (state, tx, sealed, found) => save(edit state, edit tx, operator, sealed, found),
+      job_options,
+    )
+  })
+}
+
+fn seal(edit state: State, edit tx: Tx, key: EntryKey) {
+  (player, town_id, night) = key
+  state.unsealed.remove(key)
+  ToMeasure {}.add(edit tx, player, Sealed { player, town_id, night })
+}
+
+// Returns none if the player has left.
+fn measure(operator: Operator, sealed: Sealed) -> Measurement? {
+  stored = try database.state().entries.get(sealed.key())
+  course = access.course_to_measure(operator, stored)
+  week = database.state().weeks.get(sealed.town_id) else panic("a town is never removed")
+  measured = cores.compute(() => measurement.measure(week.town, course))
+    else fail error.unavailable("the measuring was interrupted")
+  measured
+}
+
+fn save(edit state: State, edit tx: Tx, operator: Operator, sealed: Sealed, found: Measurement?) {
+  measured = found else return
+  tx.act_for(operator, sealed.player)
+  state.record(tx, sealed.town_id, sealed.night, measured)
+}
