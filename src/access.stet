@@ -2,7 +2,6 @@
 import server/http
 import server/private_rows { Private, Reader }
 import server/saved_state { Operator }
-import ./course { Course }
 import ./state { Entry }
 
 pub check Viewer { reader: Reader }
@@ -21,7 +20,6 @@ pub fn Viewer.open<T: Copy + Owned>(self, stored: Private<T>) -> T? {
 }
 
 // Only the nightly job has the Operator, so no route can call this.
-pub fn course_to_measure(_operator: Operator, stored: Private<Entry>) -> Course {
-  entry = stored.read(private_rows.read_as(stored.owner)) else panic("an owner can read their row")
-  entry.course
+pub fn entry_to_measure(_operator: Operator, stored: Private<Entry>) -> Entry {
+  stored.read(private_rows.read_as(stored.owner)) else panic("an owner can read their row")
 }

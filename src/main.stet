@@ -13,17 +13,19 @@ import ./access
 import ./accounts
 import ./entries
 import ./nightly
+import ./standings
 import ./state { database, measurer_role }
 import ./towns
 
 // A private row can only be read for its owner, or to measure it. That takes this claim and those
 // in access.stet.
-claim never uses private_rows.read_as except [access.viewer_for, access.course_to_measure]
+claim never uses private_rows.read_as except [access.viewer_for, access.entry_to_measure]
 
 fn add_routes(edit router: http.Router<Text>) {
   accounts.add_routes(edit router)
   towns.add_routes(edit router)
   entries.add_routes(edit router)
+  standings.add_routes(edit router)
   nightly.add_jobs(edit router)
   router.health("/healthz", () => true)
 }

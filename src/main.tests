@@ -249,6 +249,57 @@ test "whatever fails, a course that was accepted is measured" with scenarios {
   })
 }
 
+fn standings_of(town: Str) -> List<Text> {
+  var lines = List<Text>(), from = ""
+  loop {
+    page = anonymous().get("{town}/standings?limit=2&from={from}")
+    for i in 0..page.int_at("items.size") {
+      (rank, over_cm) = (page.int_at("items.{i}.rank"), page.int_at("items.{i}.over_cm"))
+      lines.push("{rank} {page.text_at("items.{i}.player")} +{over_cm}")
+    }
+
+    if page.json_at("next") == "null" { return lines }
+    from = page.text_at("next")
+  }
+}
+
+test "each player's best qualifying course of the week is ranked" with scenarios {
+  with_server(() => {
+    (town, other_town) = (post_town(ladder()), post_town(ladder()))
+    (ann, bo, cy, di) = (sign_up("ann"), sign_up("bo"), sign_up("cy"), sign_up("di"))
+    _ = ann.put("{town}/course", course_closing([5000, 15_000]))
+    _ = bo.put("{town}/course", course_closing([5000, 6000]))
+    _ = cy.put("{town}/course", course_closing([5000]))
+    _ = di.put("{town}/course", course_closing([]))
+    _ = di.put("{other_town}/course", course_closing([5000]))
+    expect standings_of(town).is_empty()
+    pass_a_night()
+    expect standings_of(town) == ["1 cy +2323", "2 bo +2323", "3 ann +3168"]
+
+    // Ann catches up with Cy, who was there first, and Bo and Cy do worse.
+    _ = ann.put("{town}/course", course_closing([5000]))
+    _ = bo.put("{town}/course", course_closing([]))
+    _ = cy.put("{town}/course", course_closing([5000, 15_000]))
+    pass_a_night()
+    expect standings_of(town) == ["1 cy +2323", "2 ann +2323", "3 bo +2323"]
+    expect standings_of(other_town) == ["1 di +2323"]
+    expect anonymous().get("/towns/nowhere/standings").status() == 404
+  })
+}
+
+test "a player who leaves takes their rows with them, and nobody else's" with scenarios {
+  with_server(() => {
+    (town, ann, bo) = (post_town(ladder()), sign_up("ann"), sign_up("bo"))
+    for player in [ann, bo] { _ = player.put("{town}/course", course_closing([5000])) }
+    pass_a_night()
+    _ = ann.put("{town}/course", course_closing([5000]))
+    expect ann.call("DELETE", "/me", `{"password":"ann password"}`).status() == 204
+    pass_a_night()
+    expect standings_of(town) == ["1 bo +2323"] and stored_rows("unsealed").is_empty()
+    for name in ["entries", "measurements", "standings"] { expect stored_rows(name).size == 1 }
+  })
+}
+
 test "nobody else can tell that Ann has entered a course" with scenarios {
   two_worlds.run(with_server, worlds => {
     (town, ann, bo) = (post_town(ladder()), sign_up("ann"), sign_up("bo"))
@@ -275,10 +326,12 @@ fn set_up_customer(name: Str) -> Customer {
 test "each route keeps players apart" with scenarios {
   set_time_limit(5m)
   access_test.run(with_server, set_up_customer, [
-    // Towns are public.
+    // Towns and their standings are public.
     :shared("GET /towns"),
     :shared("GET /towns/:town_id"),
+    :shared("GET /towns/:town_id/standings"),
     :outlives_removal("GET /towns/:town_id"),
+    :outlives_removal("GET /towns/:town_id/standings"),
     :shared_input("/towns/:town_id/*", "town_id"),
   ])
 }

@@ -5,12 +5,16 @@ import ./geometry { Point, Segment }
 import ./ground { Ground }
 import ./network { Network }
 import ./length { nm_per_cm }
+import ./ranking
 import ./shortcuts { Shortcut }
 import ./tape { Tape }
 import ./taut
 import ./town { Town }
 
 pub data Measurement {
+  qualifies: Bool,
+  over_cm: Int,  // past the target, so it's negative for a course that's short
+  turns: Int,
   line: Tape,     // where the runners go
   route_cm: Int,  // how long it would be if they kept to the route, and only cut its corners
   shortcuts: List<Shortcut>,
@@ -22,8 +26,12 @@ pub Measurement is Json
 pub fn measure(town: Town, course: Course) -> Measurement {
   network = Network(Ground(town.streets, course.barriers))
   legs = course.legs(town).map(leg => taut.pull(network.ground, leg))
+  line = runners_line(network, legs)
   Measurement {
-    line: runners_line(network, legs),
+    qualifies: ranking.qualifies(line.total_cm, town.target_cm),
+    over_cm: line.total_cm - town.target_cm,
+    turns: line.turns(),
+    line,
     route_cm: legs.sum(leg => length.of_line(leg)) / nm_per_cm,
     shortcuts: legs.flat_map(leg => shortcuts.on_leg(town, network, leg)),
   }

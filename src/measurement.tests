@@ -21,6 +21,15 @@ test "a barrier makes the course longer" {
   expect line.total_cm == 27_323 and line.turns() == 3
 }
 
+test "a course that would round up to the target doesn't qualify" {
+  closed = [across_low_road(5000), across_low_road(15_000)]
+  course = Course { route: high_route(), barriers: closed }  // It's 28,168.63 cm long.
+  short = measure(Town { ..ladder(), target_cm: 28_169 }, course)
+  expect not short.qualifies and short.over_cm == -1
+  enough = measure(Town { ..ladder(), target_cm: 28_168 }, course)
+  expect enough.qualifies and enough.over_cm == 0
+}
+
 test "runners pass the landmarks in the route's order" {
   line = measure(ladder_with_sights(), Course { route: high_route(), barriers: [] }).line
   expect points_of(line) == high_route() and line.total_cm == 30_000
@@ -72,7 +81,7 @@ test "a course has shortcuts exactly when runners beat its route, and each is re
   var rng = random.new(seed)
   world = model.random_world(edit rng)
   (town, course) = random_course(edit rng, world) else return
-  (Measurement { line, route_cm, shortcuts }, fences) = (measure(town, course), world.fences())
+  (Measurement { line, route_cm, shortcuts, .. }, fences) = (measure(town, course), world.fences())
   lost_cm = route_cm - line.total_cm
   expect lost_cm >= 0
   if lost_cm > 1 { expect not shortcuts.is_empty() }

@@ -10,7 +10,7 @@ import server/jobs
 import server/saved_state { Operator, Tx }
 import ./access
 import ./measurement { Measurement }
-import ./state { database, EntryKey, State }
+import ./state { database, Entry, EntryKey, State }
 
 data Sealed { player: Text, town_id: Text, night: Date }
 Sealed is Json { is_saved = true }
@@ -54,18 +54,19 @@ fn seal(edit state: State, edit tx: Tx, key: EntryKey) {
   ToMeasure {}.add(edit tx, player, Sealed { player, town_id, night })
 }
 
+data Outcome { entry: Entry, measured: Measurement }
+
 // Returns none if the player has left.
-fn measure(operator: Operator, sealed: Sealed) -> Measurement? {
-  stored = try database.state().entries.get(sealed.key())
-  course = access.course_to_measure(operator, stored)
+fn measure(operator: Operator, sealed: Sealed) -> Outcome? {
+  entry = access.entry_to_measure(operator, try database.state().entries.get(sealed.key()))
   week = database.state().weeks.get(sealed.town_id) else panic("a town is never removed")
-  measured = cores.compute(() => measurement.measure(week.town, course))
+  measured = cores.compute(() => measurement.measure(week.town, entry.course))
     else fail error.unavailable("the measuring was interrupted")
-  measured
+  Outcome { entry, measured }
 }
 
-fn save(edit state: State, edit tx: Tx, operator: Operator, sealed: Sealed, found: Measurement?) {
-  measured = found else return
+fn save(edit state: State, edit tx: Tx, operator: Operator, sealed: Sealed, found: Outcome?) {
+  Outcome { entry, measured } = found else return
   tx.act_for(operator, sealed.player)
-  state.record(tx, sealed.town_id, sealed.night, measured)
+  state.record((tx.user_id, sealed.town_id, sealed.night), entry, measured)
 }

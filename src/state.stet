@@ -6,6 +6,7 @@ import server/store
 import ./calendar
 import ./course { Course }
 import ./measurement { Measurement }
+import ./ranking { Score }
 import ./town { Town }
 
 pub const measurer_role = 1
@@ -23,6 +24,20 @@ pub UnsealedIndexes is store.Indexes<EntryKey, Moment> {
   fn add_keys(edit self, _key: EntryKey, due_at: Moment) { @midnight.add(due_at) }
 }
 
+// A town, and then the parts of `Score.order`.
+pub type Place = (Text, Int, Int, Int, Moment)
+
+pub fn place_in(town_id: Str, score: Score) -> Place {
+  (total_cm, barriers, turns, submitted_at) = score.order()
+  (town_id, total_cm, barriers, turns, submitted_at)
+}
+
+pub data StandingIndexes { place: store.Index<Place> }
+
+pub StandingIndexes is store.Indexes<(Text, Text), Score> {
+  fn add_keys(edit self, key: (Text, Text), score: Score) { @place.add(place_in(key.1, score)) }
+}
+
 pub type State {
   pub weeks: store.Table<Text, Week> = store.Table(),
   pub entries: store.Table<EntryKey, Private<Entry>> = store.Table(),
@@ -30,6 +45,9 @@ pub type State {
   // The entries that their players may still replace, each with the midnight when that ends.
   pub unsealed: store.Table<EntryKey, Moment, store.InMemory, UnsealedIndexes> = store.Table(),
   pub measurements: store.Table<EntryKey, Private<Measurement>> = store.Table(),
+
+  // The best qualifying course, by player and town.
+  pub standings: store.Table<(Text, Text), Score, store.InMemory, StandingIndexes> = store.Table(),
 }
 
 pub State is store.Tables
@@ -40,11 +58,24 @@ pub fn State.is_open(self, town_id: Str, now: Moment) -> Bool {
 
 pub fn State.is_sealed(self, key: EntryKey) -> Bool { @entries.has(key) and not @unsealed.has(key) }
 
-// Saves the measurement of an entry of the player whom the change is for.
-pub fn State.record(edit self, tx: Tx, town_id: Str, night: Date, measured: Measurement) {
-  key: EntryKey = (tx.user_id, town_id, night)
+// Saves an entry's measurement, and ranks it if it's the player's best in that town.
+pub fn State.record(edit self, key: EntryKey, entry: Entry, measured: Measurement) {
   if not @entries.has(key) { return }  // The player left while it was being measured.
-  @measurements.insert(key, Private(tx.user_id, measured))
+  (player, town_id, night) = key
+  @measurements.insert(key, Private(player, measured))
+
+  week = @weeks.get(town_id) else panic("a town is never removed")
+  score = Score {
+    night,
+    total_cm: measured.line.total_cm,
+    barriers: entry.course.barriers.size,
+    turns: measured.turns,
+    submitted_at: entry.submitted_at,
+  }
+
+  if score.improves_on(@standings.get((player, town_id)), week.town.target_cm) {
+    @standings.put((player, town_id), score)
+  }
 }
 
 pub const database = saved_state.Database<State>.new()
@@ -52,10 +83,11 @@ pub const database = saved_state.Database<State>.new()
 // Deletes a removed member's rows. The library calls it as that member.
 pub fn State.remove_member(edit self, edit tx: Tx, _member_id: Str) {
   // A new table won't compile until it's listed here.
-  State { weeks: _, entries: _, unsealed: _, measurements: _ } = self
+  State { weeks: _, entries: _, unsealed: _, measurements: _, standings: _ } = self
   _ = @entries.remove_range(:under(tx.user_id))
   _ = @unsealed.remove_range(:under(tx.user_id))
   _ = @measurements.remove_range(:under(tx.user_id))
+  _ = @standings.remove_range(:under(tx.user_id))
 }
 
 pub State is saved_state.Stored {
@@ -66,7 +98,7 @@ pub State is saved_state.Stored {
   // saved.
   fn rules(before: State, after: State, edit tx: Tx) {
     // A new table won't compile until it's listed here.
-    State { weeks, entries, unsealed: _, measurements } = after
+    State { weeks, entries, unsealed: _, measurements, standings } = after
 
     towns_are_fixed = weeks.all_old_rows(before.weeks, _ => false)
     tx.guard_rule("a town never changes", towns_are_fixed)
@@ -101,5 +133,12 @@ pub State is saved_state.Stored {
     })
 
     tx.guard_rule("a course is measured once, after it's sealed", measured_once)
+
+    far_enough = standings.all_changes(before.standings, ((_, town_id), _, score) => {
+      score is not some(ranked)
+        or (weeks.get(town_id) is some(week) and ranked.total_cm >= week.town.target_cm)
+    })
+
+    tx.guard_rule("a course that's shorter than the target is never ranked", far_enough)
   }
 }

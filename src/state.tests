@@ -1,8 +1,7 @@
 // These tests break each rule in `State.rules` on purpose. The routes never do, so nothing else
 // would notice if a rule were weakened or removed.
-import ./geometry { Coordinate }
-import ./samples { at, high_route, ladder }
-import ./tape { Tape }
+import ./measurement { measure }
+import ./samples { high_route, ladder }
 
 fn week() -> Week { Week { town: ladder(), closes_at: Moment.epoch() + 168h } }
 
@@ -84,8 +83,9 @@ test "a sealed course can't be replaced" {
   expect replaced == not is_sealed
 }
 
-fn put_measurement(edit state: State, cm: Coordinate) {
-  measured = Measurement { line: Tape.along([at(0, 0), at(cm, 0)]), route_cm: cm, shortcuts: [] }
+fn put_measurement(edit state: State, cm: Int) {
+  course = Course { route: high_route(), barriers: [] }
+  measured = Measurement { ..measure(ladder(), course), route_cm: cm }
   state.measurements.put(key(0), Private("ann", measured))
 }
 
@@ -96,4 +96,11 @@ test "a course is measured once, after it's sealed" {
   put_measurement(edit sealed, 1)
   expect not is_allowed_from(sealed, "ann", state => put_measurement(edit state, 2))
   expect not is_allowed_from(sealed, "ann", state => state.measurements.remove(key(0)))
+}
+
+test "a course that's shorter than the target is never ranked" {
+  total_cm = each(24_999, 25_000)
+  score = Score { night: key(0).2, total_cm, barriers: 0, turns: 0, submitted_at: Moment.epoch() }
+  is_ranked = is_allowed("ann", state => state.standings.put(("ann", "ladder"), score))
+  expect is_ranked == (total_cm == 25_000)
 }
