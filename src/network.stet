@@ -1,5 +1,6 @@
 // Finds the shortest line between two points. Such a line bends only round the corners of
 // obstacles, so it's a shortest path among the corners that are in sight of each other.
+import ./districts { District }
 import ./geometry { Point, Segment }
 import ./ground { Ground }
 import ./length { Nanometers }
@@ -8,17 +9,23 @@ import ./obstacle { Corner }
 // A clear, straight run to the corner with this index.
 data Link { corner: Size, nm: Nanometers }
 
-pub type Network { pub readonly ground: Ground, corners: List<Corner>, links: List<List<Link>> }
+pub type Network {
+  pub readonly ground: Ground,
+  district: District,
+  corners: List<Corner>,
+  links: List<List<Link>>,
+}
 
 pub fn Network.new(take ground: Ground) -> Network {
+  district = District(ground.obstacles)
   corners = ground.obstacles
     .flat_map(obstacle => obstacle.corners())
-    .filter(corner => ground.has_room_at(corner.at))
+    .filter(corner => district.lets_pass(Segment { from: corner.at, to: corner.at }))
   var links = List.filled(corners.size, List<Link>())
   for i, a in corners {
     for j, b in corners[..i] {
       is_useful = a.at != b.at and a.can_bend_toward(b.at) and b.can_bend_toward(a.at)
-      if is_useful and ground.is_clear(Segment { from: a.at, to: b.at }) {
+      if is_useful and district.lets_pass(Segment { from: a.at, to: b.at }) {
         nm = length.between(a.at, b.at)
         links[i].push(Link { corner: j, nm })
         links[j].push(Link { corner: i, nm })
@@ -26,7 +33,7 @@ pub fn Network.new(take ground: Ground) -> Network {
     }
   }
 
-  Network { ground, corners, links }
+  Network { ground, district, corners, links }
 }
 
 // A point where a line may begin or end.
@@ -36,7 +43,7 @@ pub fn Network.spot(self, at: Point) -> Spot {
   var links = List<Link>()
   for i, corner in @corners {
     is_useful = corner.at != at and corner.can_bend_toward(at)
-    if is_useful and @ground.is_clear(Segment { from: at, to: corner.at }) {
+    if is_useful and @district.lets_pass(Segment { from: at, to: corner.at }) {
       links.push(Link { corner: i, nm: length.between(at, corner.at) })
     }
   }
@@ -75,7 +82,7 @@ pub fn Network.search_from(self, origin: Spot) -> Search {
 fn improves(nm: Int, best: Arrival?) -> Bool { best is not some(known) or nm < known.nm }
 
 fn Network.arrival(self, search: Search, goal: Spot) -> Arrival? {
-  if @ground.is_clear(Segment { from: search.origin, to: goal.at }) {
+  if @district.lets_pass(Segment { from: search.origin, to: goal.at }) {
     return Arrival { nm: length.between(search.origin, goal.at), via: none }
   }
 

@@ -11,6 +11,7 @@ pub type Wall = Int where -1 <= it <= map_size + 1
 
 // A rectangle that isn't street.
 pub data Block { west: Wall, south: Wall, east: Wall, north: Wall }
+  where west <= east and south <= north
 
 pub type Obstacle = block(Block) | barrier(Segment)
 
@@ -43,8 +44,41 @@ inline fn Obstacle.has_side_facing(self, shape: [Point]) -> Bool {
 
 // Whether a runner can go along `stretch` without hitting the obstacle.
 pub fn Obstacle.lets_pass(self, stretch: Segment) -> Bool {
-  ends = [stretch.from, stretch.to]
-  @has_side_facing(ends) or @is_apart_along(stretch.normal(), ends)
+  match self {
+    :block(block) => block.lets_pass(stretch)
+    :barrier(_) => {
+      ends = [stretch.from, stretch.to]
+      @has_side_facing(ends) or @is_apart_along(stretch.normal(), ends)
+    }
+  }
+}
+
+// This is the same test written out for a rectangle, since a search spends most of its time here.
+pub fn Block.lets_pass(self, stretch: Segment) -> Bool {
+  Segment { from, to } = stretch
+  (west, east) = (@west - clearance, @east + clearance)
+  (south, north) = (@south - clearance, @north + clearance)
+  if (from.x <= west and to.x <= west) or (from.x >= east and to.x >= east) { return true }
+  if (from.y <= south and to.y <= south) or (from.y >= north and to.y >= north) { return true }
+
+  (x, y) = (from.y - to.y, to.x - from.x)  // the stretch's normal
+  if x == 0 and y == 0 { return false }
+  level = from.x * x + from.y * y
+  lowest = (if x > 0 { west } else { east }) * x + (if y > 0 { south } else { north }) * y
+  highest = (if x > 0 { east } else { west }) * x + (if y > 0 { north } else { south }) * y
+  level <= lowest or level >= highest
+}
+
+pub fn Obstacle.bounds(self) -> Block {
+  match self {
+    :block(block) => block
+    :barrier(Segment { from, to }) => Block {
+      west: min(from.x, to.x),
+      south: min(from.y, to.y),
+      east: max(from.x, to.x),
+      north: max(from.y, to.y),
+    }
+  }
 }
 
 // Where the line goes when a runner rounds a corner as tightly as they can. `outward` points away
