@@ -1,0 +1,117 @@
+// Sends the largest towns and courses to the built server, and checks that they outlast a kill. The
+// server only measures at midnight, so this then calls its measuring code directly.
+import exec
+import json { Json }
+import settings
+import web
+import /src/course { Course }
+import /src/geometry { Point, Segment }
+import /src/measurement
+import /src/town { Landmark, Street, Town }
+
+data Login is Json { name: Text, password: Text }
+data LoggedIn is Json { token: Text }
+data Posted is Json { id: Text }
+data Entered is Json { course: Course }
+data Entries is Json { items: List<Entered> }
+
+const spacing = 33_000
+
+fn crossing(column: Int, row: Int) -> Point {
+  Point { x: column * spacing + 250, y: row * spacing + 250 }
+}
+
+// A staircase from corner to corner and back, again and again, so that nearly every point is a
+// bend.
+fn largest_route() -> List<Point> {
+  var route = List<Point>()
+  for i in 0..200 {
+    (lap, step) = (i / 56, i % 56)
+    (a, b) = ((step + 1) / 2, step / 2)
+    route.push(if lap % 2 == 0 { crossing(a, b) } else { crossing(28 - a, 28 - b) })
+  }
+
+  route
+}
+
+// Thirty streets each way make the most corners, and wide ones put them all in sight of each other.
+fn largest_town(width: Int) -> Town {
+  var streets = List<Street>()
+  for i in 0..30 {
+    (low, high, name) = (i * spacing, i * spacing + width, "🏃".repeat(80))
+    streets.push(Street { name, west: low, south: 0, east: high, north: 1_000_000 })
+    streets.push(Street { name, west: 0, south: low, east: 1_000_000, north: high })
+  }
+
+  route = largest_route()
+  Town {
+    name: "Gridlock",
+    streets,
+    start: route[0],
+    finish: route[199],
+    landmarks: List.filled_by(12, i => Landmark { name: "🏁".repeat(80), at: route[i + 1] }),
+    target_cm: 4_219_500,
+    max_barriers: 40,
+  }
+}
+
+fn largest_course() -> Course {
+  barriers = List.filled_by(40, i => {
+    from = crossing(i % 20, i % 20 + 3 + i / 20 * 4)
+    Segment { from, to: Point { x: from.x + 90, y: from.y + 40 } }
+  })
+
+  Course { route: largest_route(), barriers }
+}
+
+// Starts the server, and waits until it says that it's ready.
+fn start() -> exec.Child {
+  program = settings.program("PROGRAM") else panic("PROGRAM isn't set")
+  options = exec.Start {
+    output: :pipe,
+    error: :inherit,
+    overrides: exec.any_environment(),
+    settings: [
+      exec.EnvVar { name: "MEASURER_NAME", value: "measurer" },
+      exec.EnvVar { name: "MEASURER_PASSWORD", value: "a long password" },
+    ],
+  }
+
+  :started(server) = exec.start(program, options) else panic("the server didn't start")
+  if Exec.stream(server, :output)?.next() is none { panic("the server didn't start") }
+  server
+}
+
+fn main() {
+  url = settings.url("URL") else panic("URL isn't set")
+  var api = web.Client { site: web.site(url), timeout: 2m }, server = start()
+  login = Login { name: "measurer", password: "a long password" }
+  api.auth =
+    web.bearer_from_secret(api.post_json<LoggedIn>("/login", json.encode(login)).token, url)
+
+  for width in [1500, 16_000, spacing - 1] {
+    (town, course, began) = (largest_town(width), largest_course(), Clock.monotonic())
+    id = api.post_json<Posted>("/towns", json.encode(town)).id
+    _ = api.request("/towns/{id}/course", web.Request {
+      method: "PUT",
+      body: :json(json.encode(course)),
+    })
+
+    sent = Clock.monotonic()
+
+    _ = exec.stop(server, :kill, 0s)
+    server = start()
+    if api.get_json<Entries>("/towns/{id}/courses").items != [Entered { course }] {
+      panic("the course is lost")
+    }
+
+    restarted = Clock.monotonic()
+    measured = measurement.measure(town, course)
+    if measured.shortcuts.is_empty() { panic("the laps weren't skipped") }
+    Console.print(
+      "{width} cm wide: sent in {sent - began}, measured in {Clock.monotonic() - restarted}"
+    )
+  }
+
+  if exec.stop(server, :term, 10s) is not :exited(0) { panic("the server didn't stop cleanly") }
+}
