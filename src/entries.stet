@@ -8,12 +8,14 @@ import server/verbs { Verbs }
 import ./access
 import ./calendar
 import ./course { Course, Fault }
+import ./drawing
 import ./measurement { Measurement }
-import ./state { database, Entry, EntryKey }
+import ./state { database, Entry, EntryKey, State }
 
 pub fn add_routes(edit router: http.Router<Text>) {
   router.write("PUT /towns/:town_id/course", submit)
   router.read("GET /towns/:town_id/courses", list)
+  router.read("GET /towns/:town_id/courses/:night/map.svg", draw)
 }
 
 data EntryReply { night: Date, due_at: Moment, course: Course, measurement: Measurement? }
@@ -69,25 +71,37 @@ fn submit(player: SignedIn<Text>, request: Request, town_id: Str, course: Course
   })
 }
 
+// Returns none if the player entered nothing that night.
+fn own_entry(state: State, player: SignedIn<Text>, town_id: Str, night: Date) -> EntryReply? {
+  viewer = access.viewer_for(player)
+  key: EntryKey = (player.id, town_id, night)
+  entry = viewer.open(try state.entries.get(key)) else panic("a row belongs to its key's player")
+  measurement = state.measurements.get(key).map(stored => {
+    viewer.open(stored) else panic("a row belongs to its key's player")
+  })
+
+  EntryReply { night, due_at: calendar.midnight(night), course: entry.course, measurement }
+}
+
 data EntriesReply is Json { items: List<EntryReply> }
 
 // There's at most one for each night of the week, so this has no pages.
 fn list(player: SignedIn<Text>, request: Request, town_id: Str) -> EntriesReply {
   database.read(request, state => {
     if not state.weeks.has(town_id) { fail error.not_found() }
-    viewer = access.viewer_for(player)
-    var items = List<EntryReply>()
-    for row in state.entries.all().under((player.id, town_id)) {
-      (_, _, night) = row.key()
-      entry = viewer.open(row.value()) else panic("an entry belongs to the player in its key")
-      measurement = state.measurements.get(row.key()).map(stored => {
-        viewer.open(stored) else panic("a measurement belongs to the player in its key")
-      })
-
-      due_at = calendar.midnight(night)
-      items.push(EntryReply { night, due_at, course: entry.course, measurement })
+    keys = state.entries.all().under((player.id, town_id)).keys()
+    EntriesReply {
+      items: keys.filter_map(((_, _, night)) => own_entry(state, player, town_id, night)),
     }
-
-    EntriesReply { items }
   })
+}
+
+fn draw(player: SignedIn<Text>, request: Request, town_id: Str, night: Date) -> Response {
+  svg = database.read(request, state => {
+    week = error.found(state.weeks.get(town_id))
+    entry = error.found(own_entry(state, player, town_id, night))
+    drawing.of_course(week.town, entry.course, entry.measurement)
+  })
+
+  http.bytes(200, "image/svg+xml", svg.into_bytes())
 }

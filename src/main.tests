@@ -300,6 +300,23 @@ test "a player who leaves takes their rows with them, and nobody else's" with sc
   })
 }
 
+test "anyone gets a town's map, and only its player gets a course's" with scenarios {
+  with_server(() => {
+    (town, ann) = (post_town(Town { ..ladder(), name: "<Ladder & Co>" }), sign_up("ann"))
+    map = anonymous().get("{town}/map.svg")
+    expect map.header("content-type").starts_with("image/svg+xml")
+    expect map.body.contains("&lt;Ladder &amp; Co&gt;") and map.body.contains("Mid Lane")
+
+    _ = ann.put("{town}/course", course_closing([5000]))
+    path = "{town}/courses/2027-03-01/map.svg"
+    expect ann.get(path).body.contains("Not measured yet")
+    pass_a_night()
+    expect ann.get(path).body.contains("27,323 cm, which is 2,323 cm over")
+    expect ann.get(path).body.contains("500,-500 970,-5030 10030,-5030 10970,-970 20500,-500")
+    expect sign_up("bo").get(path).status() == 404 and anonymous().get(path).status() == 401
+  })
+}
+
 test "nobody else can tell that Ann has entered a course" with scenarios {
   two_worlds.run(with_server, worlds => {
     (town, ann, bo) = (post_town(ladder()), sign_up("ann"), sign_up("bo"))
@@ -314,7 +331,9 @@ test "nobody else can tell that Ann has entered a course" with scenarios {
 // Creates one player. The next two tests find each route by themselves.
 fn set_up_customer(name: Str) -> Customer {
   (player, spare) = (sign_up(name), log_in(name))
-  _ = player.put("{post_town(ladder())}/course", course_closing([5000]))
+  town = post_town(ladder())
+  night = player.put("{town}/course", course_closing([5000])).text_at("night")
+  _ = player.get("{town}/courses/{night}/map.svg")
   Customer {
     people: [player],
     staff: [log_in("measurer")],
@@ -330,7 +349,9 @@ test "each route keeps players apart" with scenarios {
     :shared("GET /towns"),
     :shared("GET /towns/:town_id"),
     :shared("GET /towns/:town_id/standings"),
+    :shared("GET /towns/:town_id/map.svg"),
     :outlives_removal("GET /towns/:town_id"),
+    :outlives_removal("GET /towns/:town_id/map.svg"),
     :outlives_removal("GET /towns/:town_id/standings"),
     :shared_input("/towns/:town_id/*", "town_id"),
   ])

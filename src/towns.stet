@@ -4,6 +4,7 @@ import json { Json }
 import server/http { Anyone, Created, Reply, Request, Response, Staff }
 import server/verbs { Verbs }
 import ./calendar
+import ./drawing
 import ./geometry { Point }
 import ./ground { Ground }
 import ./network { Network }
@@ -15,6 +16,7 @@ pub fn add_routes(edit router: http.Router<Text>) {
   router.write("POST /towns", post)
   router.read("GET /towns", list)
   router.read("GET /towns/:town_id", show)
+  router.read("GET /towns/:town_id/map.svg", draw)
 }
 
 data WeekReply is Json { id: Text, closes_at: Moment, town: Town }
@@ -68,4 +70,9 @@ fn list(_: Anyone, request: Request, wanted: Wanted) -> Page<Listing> {
 fn show(_: Anyone, town_id: Str) -> WeekReply {
   Week { town, closes_at } = error.found(database.state().weeks.get(town_id))
   WeekReply { id: town_id, closes_at, town }
+}
+
+fn draw(_: Anyone, town_id: Str) -> Response {
+  week = error.found(database.state().weeks.get(town_id))
+  http.bytes(200, "image/svg+xml", drawing.of_town(week.town).into_bytes())
 }
