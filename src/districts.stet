@@ -7,6 +7,9 @@ import ./obstacle { Block, Obstacle }
 pub type District = empty | one(Obstacle) | pair(Block, District, District)
 
 pub fn District.new(obstacles: [Obstacle]) -> District {
+  // allow(deep-input): Each call has half as many obstacles.
+  claim terminates
+
   first = obstacles.first() else return :empty
   if obstacles.size == 1 { return :one(first) }
 

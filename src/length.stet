@@ -6,7 +6,23 @@ pub const nm_per_cm = 10_000_000
 
 pub type Nanometers = Int where 0 <= it <= 15_000_000_000_000  // more than the map's diagonal
 
+spec fn root_rounded_down(n: Int) -> Int {
+  claim result >= 0
+  claim if n >= 0 { result * result <= n < (result + 1) * (result + 1) }
+
+  if n <= 0 { return 0 }
+  even = 2 * root_rounded_down(n / 4)
+  if (even + 1) * (even + 1) <= n { even + 1 } else { even }
+}
+
+// The true distance in nanometers by Pythagoras, rounded down.
+pub spec fn true_nm(a: Point, b: Point) -> Int {
+  root_rounded_down(((a.x - b.x) * (a.x - b.x) + (a.y - b.y) * (a.y - b.y)) * 100_000_000_000_000)
+}
+
 pub fn between(from: Point, to: Point) -> Nanometers {
+  claim result == true_nm(from, to)
+
   offset = from.toward(to)
   cm_squared = offset.x * offset.x + offset.y * offset.y
   nm_squared = i128(cm_squared) * nm_per_cm * nm_per_cm

@@ -7,7 +7,7 @@ import ./network { Network }
 import ./length { nm_per_cm }
 import ./ranking
 import ./shortcuts { Shortcut }
-import ./tape { Tape }
+import ./tape { nm_along, Tape }
 import ./taut
 import ./town { Town }
 
@@ -24,6 +24,10 @@ pub Measurement is Json
 
 // The course must have no fault.
 pub fn measure(town: Town, course: Course) -> Measurement {
+  // A course qualifies if its line is long enough, and never if it's short by even a nanometer.
+  claim result.qualifies == (nm_along(result.line.sections) >= town.target_cm * 10_000_000)
+  claim result.line.total_cm == nm_along(result.line.sections) / 10_000_000
+
   network = Network(Ground(town.streets, course.barriers))
   legs = course.legs(town).map(leg => taut.pull(network.ground, leg))
   line = runners_line(network, legs)
@@ -38,6 +42,8 @@ pub fn measure(town: Town, course: Course) -> Measurement {
 }
 
 fn runners_line(network: Network, legs: [List<Point>]) -> Tape {
+  claim result.total_cm == nm_along(result.sections) / 10_000_000
+
   var line = legs.flat_map(leg => {
     network.shortest_line(leg[0], leg[leg.size - 1]) else panic("the leg itself is a way through")
   })

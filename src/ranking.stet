@@ -15,5 +15,10 @@ pub fn Score.order(self) -> (Int, Int, Int, Moment) {
 
 // Whether a new score takes the place of the one that a player holds, if they hold any.
 pub fn Score.improves_on(self, held: Score?, target_cm: Target) -> Bool {
+  // A player's first qualifying course is ranked, and they never lose their place to a longer one.
+  claim if held is none { result == (@total_cm >= target_cm) }
+  claim if held is some(best) and result { target_cm <= @total_cm <= best.total_cm }
+  claim if held is some(best) and target_cm <= @total_cm < best.total_cm { result }
+
   qualifies(@total_cm, target_cm) and (held is not some(best) or @order() < best.order())
 }

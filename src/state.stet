@@ -60,6 +60,12 @@ pub fn State.is_sealed(self, key: EntryKey) -> Bool { @entries.has(key) and not 
 
 // Saves an entry's measurement, and ranks it if it's the player's best in that town.
 pub fn State.record(edit self, key: EntryKey, entry: Entry, measured: Measurement) {
+  // What's ranked is the length that was measured.
+  claim every id: (Text, Text) {
+    @standings.row(id) == (old @standings).row(id)
+      or (id == (key.0, key.1) and @standings.row(id)?.total_cm == some(measured.line.total_cm))
+  }
+
   if not @entries.has(key) { return }  // The player left while it was being measured.
   (player, town_id, night) = key
   @measurements.insert(key, Private(player, measured))
@@ -101,7 +107,8 @@ pub State is saved_state.Stored {
     State { weeks, entries, unsealed: _, measurements, standings } = after
 
     towns_are_fixed = weeks.all_old_rows(before.weeks, _ => false)
-    tx.guard_rule("a town never changes", towns_are_fixed)
+    kept_towns_are_fixed = tx.keeps_rule("a town never changes", towns_are_fixed)
+    proved require kept_towns_are_fixed
 
     by_measurer = weeks.all_changes(before.weeks, (_, _, _) => tx.role >= measurer_role)
     tx.guard_rule("only a measurer posts a town", by_measurer)
@@ -110,19 +117,22 @@ pub State is saved_state.Stored {
       player == tx.user_id and (entry is not some(saved) or saved.owner == player)
     })
 
-    tx.guard_rule("a player can change only their own courses", own_entries)
+    kept_own_entries = tx.keeps_rule("a player can change only their own courses", own_entries)
+    proved require kept_own_entries
 
     in_time = entries.all_changes(before.entries, ((_, town_id, night), _, entry) => {
       entry is none or (night == calendar.tonight(tx.now) and before.is_open(town_id, tx.now))
     })
 
-    tx.guard_rule("a course is entered for tonight, in a town that's open", in_time)
+    kept_in_time = tx.keeps_rule("a course is entered for tonight, in a town that's open", in_time)
+    proved require kept_in_time
 
     stays_sealed = entries.all_changes(before.entries, (key, _, entry) => {
       entry is none or not before.is_sealed(key)
     })
 
-    tx.guard_rule("a sealed course can't be replaced", stays_sealed)
+    kept_stays_sealed = tx.keeps_rule("a sealed course can't be replaced", stays_sealed)
+    proved require kept_stays_sealed
 
     measured_once = measurements.all_changes(before.measurements, (key, earlier, measured) => {
       if measured is none {
@@ -139,6 +149,8 @@ pub State is saved_state.Stored {
         or (weeks.get(town_id) is some(week) and ranked.total_cm >= week.town.target_cm)
     })
 
-    tx.guard_rule("a course that's shorter than the target is never ranked", far_enough)
+    kept_far_enough =
+      tx.keeps_rule("a course that's shorter than the target is never ranked", far_enough)
+    proved require kept_far_enough
   }
 }

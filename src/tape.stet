@@ -12,12 +12,24 @@ pub type Tape { pub readonly total_cm: Int, pub readonly sections: List<Section>
 pub Tape is Json
 pub Tape is store.Row
 
+pub spec fn nm_along(sections: [Section]) -> Int {
+  sections.sum(section => length.true_nm(section.from, section.to))
+}
+
 // One tape runs along the whole line, and is read at each point, rounding down. A section is the
 // difference between two readings. Rounding each by itself would lose up to a centimeter every
 // time.
 pub fn Tape.along(line: [Point]) -> Tape {
+  // The total is the sections' length, rounded down, and each is right to within a centimeter.
+  claim result.total_cm == nm_along(result.sections) / 10_000_000
+  claim every section in result.sections {
+    (section.cm * 10_000_000 - length.true_nm(section.from, section.to)).abs() < 10_000_000
+  }
+
   var sections = List<Section>(), nm = 0, total_cm = 0
   for i in 1..line.size {
+    invariant nm == nm_along(sections) and nm >= 0 and total_cm == nm / nm_per_cm
+
     (from, to) = (line[i - 1], line[i])
     nm += length.between(from, to)
     reading = nm / nm_per_cm
