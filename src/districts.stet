@@ -7,7 +7,6 @@ import ./obstacle { Block, Obstacle }
 pub type District = empty | one(Obstacle) | pair(Block, District, District)
 
 pub fn District.new(obstacles: [Obstacle]) -> District {
-  // allow(deep-input): Each call has half as many obstacles.
   claim terminates
 
   first = obstacles.first() else return :empty
@@ -21,6 +20,8 @@ pub fn District.new(obstacles: [Obstacle]) -> District {
   (last, half) = (obstacles.size - 1, obstacles.size / 2)
   is_wide = middle_x(by_x[last]) - middle_x(by_x[0]) >= middle_y(by_y[last]) - middle_y(by_y[0])
   sorted = if is_wide { by_x } else { by_y }
+
+  // allow(deep-input): Each call has half as many obstacles.
   :pair(bounds, District(sorted[..half]), District(sorted[half..]))
 }
 

@@ -1,11 +1,24 @@
 // Where a runner can go, in one town with one set of barriers.
-import ./geometry { map_size, Point, Segment }
+import ./geometry { Coordinate, map_size, Point, Segment }
 import ./obstacle { Block, Obstacle }
 import ./town { Street }
 
 pub type Ground { pub readonly obstacles: List<Obstacle> }
 
+pub spec fn Ground.accounts_for(self, streets: [Street], x: Int, y: Int) -> Bool {
+  (any street in streets { street.covers(x, y) })
+    or any obstacle in @obstacles { obstacle is :block(block) and block.covers(x, y) }
+}
+
+// Each barrier is an obstacle, and so is each square centimeter of the map that isn't street.
+pub spec fn Ground.stands_for(self, streets: [Street], barriers: [Segment]) -> Bool {
+  (every barrier in barriers { @obstacles.has(:barrier(barrier)) })
+    and every x: Coordinate, y: Coordinate { @accounts_for(streets, x, y) }
+}
+
 pub fn Ground.new(streets: [Street], barriers: [Segment]) -> Ground {
+  claim result.stands_for(streets, barriers)
+
   Ground {
     obstacles: blocks_between(streets).map(block => Obstacle.block(block))
       + barriers.map(barrier => Obstacle.barrier(barrier)),
@@ -22,13 +35,40 @@ pub fn Ground.has_room_at(self, point: Point) -> Bool {
 
 // Begins with a map that's all built over, and cuts each street out of it.
 fn blocks_between(streets: [Street]) -> List<Block> {
+  claim every x: Coordinate, y: Coordinate {
+    is_built(result, x, y) or any street in streets { street.covers(x, y) }
+  }
+
   var blocks: List<Block> = [Block { west: -1, south: -1, east: map_size + 1, north: map_size + 1 }]
-  for street in streets { blocks = blocks.flat_map(block => without(block, street)) }
+  for done, street in streets {
+    invariant every x: Coordinate, y: Coordinate {
+      is_built(blocks, x, y) or any i in 0..done { streets[i].covers(x, y) }
+    }
+
+    blocks = all_without(blocks, street)
+  }
+
   blocks
+}
+
+spec fn is_built(blocks: [Block], x: Int, y: Int) -> Bool {
+  any block in blocks { block.covers(x, y) }
+}
+
+fn all_without(blocks: [Block], street: Street) -> List<Block> {
+  claim every x: Coordinate, y: Coordinate {
+    if is_built(blocks, x, y) { is_built(result, x, y) or street.covers(x, y) }
+  }
+
+  blocks.flat_map(block => without(block, street))
 }
 
 // Returns what's left of the block to the west, east, south and north of the street.
 fn without(block: Block, street: Street) -> List<Block> {
+  claim every x: Coordinate, y: Coordinate {
+    if block.covers(x, y) { is_built(result, x, y) or street.covers(x, y) }
+  }
+
   (west, east) = (max(block.west, street.west), min(block.east, street.east))
   (south, north) = (max(block.south, street.south), min(block.north, street.north))
   if west >= east or south >= north { return [block] }

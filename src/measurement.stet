@@ -4,12 +4,13 @@ import ./course { Course }
 import ./geometry { Point, Segment }
 import ./ground { Ground }
 import ./network { Network }
+import ./legality { is_legal }
 import ./length { nm_per_cm }
 import ./ranking
 import ./shortcuts { Shortcut }
 import ./tape { nm_along, Tape }
 import ./taut
-import ./town { Town }
+import ./town { Street, Town }
 
 pub data Measurement {
   qualifies: Bool,
@@ -28,9 +29,15 @@ pub fn measure(town: Town, course: Course) -> Measurement {
   claim result.qualifies == (nm_along(result.line.sections) >= town.target_cm * 10_000_000)
   claim result.line.total_cm == nm_along(result.line.sections) / 10_000_000
 
+  // The line never leaves the street, and never touches a barrier.
+  claim every section in result.line.sections {
+    is_legal(section.stretch(), town.streets, course.barriers)
+  }
+
   network = Network(Ground(town.streets, course.barriers))
   legs = course.legs(town).map(leg => taut.pull(network.ground, leg))
   line = runners_line(network, legs)
+  confirm_legal(line, town.streets, course.barriers)
   Measurement {
     qualifies: ranking.qualifies(line.total_cm, town.target_cm),
     over_cm: line.total_cm - town.target_cm,
@@ -49,13 +56,16 @@ fn runners_line(network: Network, legs: [List<Point>]) -> Tape {
   })
 
   line.dedup()  // Each leg begins where the last one ended.
-  tape = Tape.along(line)
+  Tape.along(line)
+}
 
-  // This keeps a slip in the search from ever being reported.
-  is_legal = tape.sections.all(section => {
-    network.ground.is_clear(Segment { from: section.from, to: section.to })
-  })
+// This keeps a slip in the search from ever being reported.
+fn confirm_legal(line: Tape, streets: [Street], barriers: [Segment]) {
+  claim every section in line.sections { is_legal(section.stretch(), streets, barriers) }
 
-  if not is_legal { panic("the measured line hits an obstacle") }
-  tape
+  ground = Ground(streets, barriers)
+  for section in line.sections {
+    if not ground.is_clear(section.stretch()) { panic("the measured line hits an obstacle") }
+    proof legality.clear_is_legal(ground, streets, barriers, section.stretch())
+  }
 }

@@ -13,6 +13,11 @@ pub type Wall = Int where -1 <= it <= map_size + 1
 pub data Block { west: Wall, south: Wall, east: Wall, north: Wall }
   where west <= east and south <= north
 
+// Whether it has the square centimeter with this southwest corner.
+pub spec fn Block.covers(self, x: Int, y: Int) -> Bool {
+  @west <= x < @east and @south <= y < @north
+}
+
 pub type Obstacle = block(Block) | barrier(Segment)
 
 // How far the obstacle and its clearance reach in the direction of `axis`, as in `Point.along`.

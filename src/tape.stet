@@ -1,10 +1,12 @@
 // Reads a line's length off in whole centimeters.
 import json { Json }
 import server/store
-import ./geometry { Point }
+import ./geometry { Point, Segment }
 import ./length { nm_per_cm }
 
 pub data Section { from: Point, to: Point, cm: Int }
+
+pub fn Section.stretch(self) -> Segment { Segment { from: @from, to: @to } }
 
 pub type Tape { pub readonly total_cm: Int, pub readonly sections: List<Section> }
   claim @sections.sum(section => section.cm) == @total_cm
@@ -20,6 +22,12 @@ pub spec fn nm_along(sections: [Section]) -> Int {
 // difference between two readings. Rounding each by itself would lose up to a centimeter every
 // time.
 pub fn Tape.along(line: [Point]) -> Tape {
+  // The sections join up, and are the whole line.
+  claim result.sections.size == max(line.size - 1, 0)
+  claim every i, section in result.sections {
+    section.from == line[i] and section.to == line[i + 1]
+  }
+
   // The total is the sections' length, rounded down, and each is right to within a centimeter.
   claim result.total_cm == nm_along(result.sections) / 10_000_000
   claim every section in result.sections {

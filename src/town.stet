@@ -13,6 +13,9 @@ pub data Street {
   north: Coordinate,
 } where west < east and south < north
 
+// Whether it has the square centimeter with this southwest corner.
+pub fn Street.covers(self, x: Int, y: Int) -> Bool { @west <= x < @east and @south <= y < @north }
+
 pub data Landmark { name: Name, at: Point }
 
 pub const most_barriers = 40
@@ -39,9 +42,8 @@ pub fn Town.streets_along(self, line: [Point]) -> List<Name> {
   var names = List<Name>()
   for i in 1..line.size {
     (x, y) = ((line[i - 1].x + line[i].x) / 2, (line[i - 1].y + line[i].y) / 2)
-    street = @streets.first_where(
-      each => each.west <= x < each.east and each.south <= y < each.north
-    ) else panic("a legal line is on the street")
+    street =
+      @streets.first_where(each => each.covers(x, y)) else panic("a legal line is on the street")
     names.push(street.name)
   }
 
