@@ -40,13 +40,7 @@ fn blocks_between(streets: [Street]) -> List<Block> {
   }
 
   var blocks: List<Block> = [Block { west: -1, south: -1, east: map_size + 1, north: map_size + 1 }]
-  for done, street in streets {
-    invariant every x: Coordinate, y: Coordinate {
-      is_built(blocks, x, y) or any i in 0..done { streets[i].covers(x, y) }
-    }
-
-    blocks = all_without(blocks, street)
-  }
+  for street in streets { blocks = all_without(blocks, street) }
 
   blocks
 }

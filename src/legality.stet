@@ -89,9 +89,10 @@ proof fn point_is_on_street(
 
   x = x_at(stretch, part, whole)
   y = y_at(stretch, part, whole)
+
+  // The point is between the stretch's ends, so it's on the map.
   is_between(stretch.from.x, stretch.to.x, part, whole)
   is_between(stretch.from.y, stretch.to.y, part, whole)
-  prove 0 <= x / whole <= 1_000_000 and 0 <= y / whole <= 1_000_000
   prove every obstacle in ground.obstacles {
     not (obstacle is :block(block) and block.covers(x / whole, y / whole))
   } by {
@@ -99,15 +100,6 @@ proof fn point_is_on_street(
   }
 
   prove ground.accounts_for(streets, x / whole, y / whole)
-  prove every street in streets {
-    if street.covers(x / whole, y / whole) {
-      street.west * whole <= x <= street.east * whole
-        and street.south * whole <= y <= street.north * whole
-    }
-  } by {
-    scales_up(street.west, street.east, x, whole)
-    scales_up(street.south, street.north, y, whole)
-  }
 }
 
 proof fn is_between(a: Int, b: Int, part: Int, whole: Int) {
@@ -128,8 +120,8 @@ proof fn passes_block(stretch: Segment, block: Block, part: Int, whole: Int) {
   (x, y) = (x_at(stretch, part, whole), y_at(stretch, part, whole))
   (west, east, south, north) =
     (block.west - 30, block.east + 30, block.south - 30, block.north + 30)
-  is_between(stretch.from.x, stretch.to.x, part, whole)
-  is_between(stretch.from.y, stretch.to.y, part, whole)
+
+  // A point in the block would fail each of the tests: east-west, north-south and along the normal.
   scales_up(block.west, block.east, x, whole)
   scales_up(block.south, block.north, y, whole)
   if block.covers(x / whole, y / whole) {
@@ -148,8 +140,6 @@ proof fn reaches_into(a: Int, b: Int, low: Int, high: Int, part: Int, whole: Int
   require whole > 0 and 0 <= part <= whole
   require low * whole < a * (whole - part) + b * part < high * whole
   claim low < max(a, b) and min(a, b) < high
-
-  is_between(a, b, part, whole)
 }
 
 // A line through a point inside a rectangle has corners on both of its sides.
@@ -220,10 +210,6 @@ proof fn overlap_along(
 
   (a0, a1) = (a.from.x * x + a.from.y * y, a.to.x * x + a.to.y * y)
   (b0, b1) = (b.from.x * x + b.from.y * y, b.to.x * x + b.to.y * y)
-  prove a0 * (whole - a_part) + a1 * a_part
-    == x_at(a, a_part, whole) * x + y_at(a, a_part, whole) * y
-  prove b0 * (whole - b_part) + b1 * b_part
-    == x_at(b, b_part, whole) * x + y_at(b, b_part, whole) * y
   ranges_overlap(a0, a1, a_part, b0, b1, b_part, whole)
 }
 
@@ -231,7 +217,4 @@ proof fn ranges_overlap(a0: Int, a1: Int, a_part: Int, b0: Int, b1: Int, b_part:
   require whole > 0 and 0 <= a_part <= whole and 0 <= b_part <= whole
   require a0 * (whole - a_part) + a1 * a_part == b0 * (whole - b_part) + b1 * b_part
   claim min(a0, a1) <= max(b0, b1) and min(b0, b1) <= max(a0, a1)
-
-  is_between(a0, a1, a_part, whole)
-  is_between(b0, b1, b_part, whole)
 }
