@@ -23,3 +23,37 @@ SPEC.md is a short brief. These are the choices that its owner is likeliest to w
 5. I get one measurement a night in a town, never two, and a course that was accepted is measured.
 6. Nobody else can see or change my course.
 7. A town never changes once it's posted.
+
+## Other rules
+- Anyone may join, and nothing stops one person from having several accounts and so more
+  measurements. Several towns may be open at once.
+- A town has at most 60 streets and plazas, 12 landmarks and 40 barriers, and a target of at most
+  1,000 km. A route has at most 200 points, and a name at most 80 characters.
+- A town is refused if its start, its finish or a landmark is off the street or can't be reached.
+  Nothing checks that its target can be met.
+- A landmark is a point, which runners pass through exactly. A route has to have it as one of its
+  own points, and the first time counts.
+- The 30 cm is measured north, south, east and west, so it's up to 42 cm on a diagonal. Runners fit
+  through a gap of 60 cm.
+- A route has to keep that same distance from curbs and from its own barriers. One that doesn't is
+  refused at once, and costs no measurement.
+- A barrier is a straight line of any length. It may run through blocks and across several streets.
+- Runners may turn round anywhere, and cross their own line.
+- Only the day's last course is measured. A night with no new course has no measurement, and it
+  can't be saved for later.
+- A course that's due while the server is down is measured when it comes back, even after the week.
+  So the standings may still move just after a town closes.
+- Each section's length is rounded down to a nanometer, and the running total down to a centimeter.
+  So a line that meets the target by only a few nanometers may be called short.
+- A shortcut is a part of the taut route, between two landmarks or ends, that runners can beat by
+  over 0.01 mm. Its saving is rounded to the nearest centimeter, so it may be 0. Closing one may
+  reveal the next best way on another night.
+- Two detours are two shortcuts if the runners pass close to the route in between. Each is then
+  measured by itself, from the route and back to it, so their savings may add up to less than the
+  whole difference.
+- A turn is any change in the measured line's direction, however slight.
+- A later course never replaces a player's better one. Courses that tie in everything, even the
+  millisecond of entry, share a rank.
+- Standings show a player's name, night, length and numbers of barriers and turns. Their courses
+  stay private after the week, even from the measurer.
+- A player who deletes their account loses their courses and their places in the standings.
