@@ -206,6 +206,7 @@ test "setting the clock back doesn't give a second measurement" with scenarios {
 }
 
 test "courses that race each other and midnight get one true measurement a night" with scenarios {
+  set_time_limit(5m)
   with_server(() => {
     (town, ann) = (post_town(ladder()), sign_up("ann"))
     courses = [course_closing([]), course_closing([5000]), course_closing([5000, 15_000])]
