@@ -2,6 +2,7 @@
 import json { Json }
 import ./geometry { Point, Segment }
 import ./ground { Ground }
+import ./itinerary { are_between, joins, stops_before, stops_of, tours }
 import ./town { most_barriers, Town }
 
 pub type Route = List<Point> where 2 <= it.size <= 200
@@ -20,6 +21,8 @@ pub type Fault =
 
 // A course with no fault can always be measured, since its own route is one way round.
 pub fn Course.fault(self, town: Town) -> Fault? {
+  claim if result is none { @barriers.size <= town.max_barriers and tours(@route, town) }
+
   if @barriers.size > town.max_barriers { return :too_many_barriers }
   if @route[0] != town.start { return :wrong_start }
   if @route[@route.size - 1] != town.finish { return :wrong_finish }
@@ -40,8 +43,16 @@ pub fn Course.fault(self, town: Town) -> Fault? {
 // Cuts the route where it first comes to each landmark. Runners have to pass the ends of these
 // legs, in order, and are free in between.
 pub fn Course.legs(self, town: Town) -> List<List<Point>> {
+  proved require joins(@route, town.start, town.finish)
+  claim are_between(result, stops_of(town, self))
+
   var legs = List<List<Point>>(), leg_start = 0
   for i in 1..@route.size {
+    spec stops = if i < @route.size { stops_before(town, @route, i) } else { stops_of(town, self) }
+
+    invariant are_between(legs, stops)
+    invariant 0 <= leg_start < i and stops.last() == some(@route[leg_start])
+
     point = @route[i]
     is_checkpoint =
       town.landmarks.any(landmark => landmark.at == point) and not @route[..i].has(point)

@@ -3,6 +3,7 @@ import json { Json }
 import ./course { Course }
 import ./geometry { Point, Segment }
 import ./ground { Ground }
+import ./itinerary { are_between, passes, points_from, runs_course, stops_of, tours }
 import ./network { Network }
 import ./legality { is_legal }
 import ./length { nm_per_cm }
@@ -23,8 +24,12 @@ pub data Measurement {
 
 pub Measurement is Json
 
-// The course must have no fault.
 pub fn measure(town: Town, course: Course) -> Measurement {
+  require course.fault(town) is none
+
+  // The line is unbroken, and goes from the start to the finish by the landmarks in order.
+  claim runs_course(result.line.sections, town, course)
+
   // A course qualifies if its line is long enough, and never if it's short by even a nanometer.
   claim result.qualifies == (nm_along(result.line.sections) >= town.target_cm * 10_000_000)
   claim result.line.total_cm == nm_along(result.line.sections) / 10_000_000
@@ -35,9 +40,9 @@ pub fn measure(town: Town, course: Course) -> Measurement {
   }
 
   network = Network(Ground(town.streets, course.barriers))
-  legs = course.legs(town).map(leg => taut.pull(network.ground, leg))
-  line = runners_line(network, legs)
+  line = runners_line(network, town, course)
   confirm_legal(line, town.streets, course.barriers)
+  legs = course.legs(town).map(leg => taut.pull(network.ground, leg))
   Measurement {
     qualifies: ranking.qualifies(line.total_cm, town.target_cm),
     over_cm: line.total_cm - town.target_cm,
@@ -48,15 +53,28 @@ pub fn measure(town: Town, course: Course) -> Measurement {
   }
 }
 
-fn runners_line(network: Network, legs: [List<Point>]) -> Tape {
+fn runners_line(network: Network, town: Town, course: Course) -> Tape {
+  proved require tours(course.route, town)
   claim result.total_cm == nm_along(result.sections) / 10_000_000
+  claim runs_course(result.sections, town, course)
 
-  var line = legs.flat_map(leg => {
-    network.shortest_line(leg[0], leg[leg.size - 1]) else panic("the leg itself is a way through")
-  })
+  spec stops = stops_of(town, course)
+  var line: List<Point> = [town.start]
+  for i, leg in course.legs(town) {
+    invariant line.size >= 1 and line[0] == town.start and line[line.size - 1] == stops[i]
+    invariant passes(line, stops[..i + 1])
 
-  line.dedup()  // Each leg begins where the last one ended.
-  Tape.along(line)
+    (from, to) = (leg[0], leg[leg.size - 1])
+    if from == to { continue }
+    way = network.shortest_line(from, to) else panic("the leg itself is a way through")
+    proof itinerary.still_passes(line, way[1..], stops[..i + 1])
+    line.extend(way[1..])
+  }
+
+  tape = Tape.along(line)
+  prove points_from(town.start, tape.sections) == line
+  proof itinerary.has_every_landmark(line, town, course)
+  tape
 }
 
 // This keeps a slip in the search from ever being reported.

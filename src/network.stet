@@ -3,6 +3,7 @@
 import ./districts { District }
 import ./geometry { Point, Segment }
 import ./ground { Ground }
+import ./itinerary { joins }
 import ./length { Nanometers }
 import ./obstacle { Corner }
 
@@ -102,6 +103,8 @@ pub fn Network.distance_to(self, search: Search, goal: Spot) -> Int? { @arrival(
 // Returns the shortest line from the search's origin to the goal, with both of its ends, or none if
 // there's no way through.
 pub fn Network.line_to(self, search: Search, goal: Spot) -> List<Point>? {
+  claim if result is some(line) { joins(line, search.origin, goal.at) }
+
   var line: List<Point> = [goal.at], via = (try @arrival(search, goal)).via
   while via is some(corner) {
     line.push(@corners[corner].at)
@@ -113,5 +116,7 @@ pub fn Network.line_to(self, search: Search, goal: Spot) -> List<Point>? {
 }
 
 pub fn Network.shortest_line(self, from: Point, to: Point) -> List<Point>? {
+  claim if result is some(line) { joins(line, from, to) }
+
   @line_to(@search_from(@spot(from)), @spot(to))
 }
