@@ -8,6 +8,9 @@ pub type District = empty | one(Obstacle) | pair(Block, District, District)
 
 pub fn District.new(obstacles: [Obstacle]) -> District {
   claim terminates
+  claim every stretch: Segment {
+    if obstacles.all(obstacle => obstacle.lets_pass(stretch)) { result.all_let_pass(stretch) }
+  }
 
   first = obstacles.first() else return :empty
   if obstacles.size == 1 { return :one(first) }
@@ -38,8 +41,18 @@ fn around(a: Block, b: Block) -> Block {
   }
 }
 
+pub spec fn District.all_let_pass(self, stretch: Segment) -> Bool {
+  match self {
+    :empty => true
+    :one(obstacle) => obstacle.lets_pass(stretch)
+    :pair(_, a, b) => a.all_let_pass(stretch) and b.all_let_pass(stretch)
+  }
+}
+
 // Gives the same answer as asking each obstacle.
 pub fn District.lets_pass(self, stretch: Segment) -> Bool {
+  claim if @all_let_pass(stretch) { result }
+
   match self {
     :empty => true
     :one(obstacle) => obstacle.lets_pass(stretch)

@@ -34,10 +34,71 @@ pub fn between(from: Point, to: Point) -> Nanometers {
   nm
 }
 
+pub spec fn nm_of(line: [Point]) -> Int {
+  if line.size < 2 { return 0 }
+  nm_of(line[..line.size - 1]) + true_nm(line[line.size - 2], line[line.size - 1])
+}
+
 pub fn of_line(line: [Point]) -> Int {
   var nm = 0
   for i in 1..line.size { nm += between(line[i - 1], line[i]) }
   nm
+}
+
+pub proof fn adds_up(first: [Point], second: [Point]) {
+  require first.size >= 1 and second.size >= 1 and first[first.size - 1] == second[0]
+  claim nm_of(first + second[1..]) == nm_of(first) + nm_of(second)
+
+  if second.size > 1 { adds_up(first, second[..second.size - 1]) }
+}
+
+// Rounding may take up to a nanometer off each stretch.
+pub proof fn straight_is_shortest(line: [Point]) {
+  require line.size >= 2
+  claim true_nm(line[0], line[line.size - 1]) <= nm_of(line) + line.size - 2
+
+  if line.size > 2 {
+    straight_is_shortest(line[..line.size - 1])
+    triangle_inequality(line[0], line[line.size - 2], line[line.size - 1])
+  }
+}
+
+proof fn triangle_inequality(a: Point, b: Point, c: Point) {
+  claim true_nm(a, c) <= true_nm(a, b) + true_nm(b, c) + 1
+
+  (ux, uy) = ((b.x - a.x) * 10_000_000, (b.y - a.y) * 10_000_000)
+  (vx, vy) = ((c.x - b.x) * 10_000_000, (c.y - b.y) * 10_000_000)
+  sum_is_shorter(ux, uy, vx, vy, true_nm(a, b) + 1, true_nm(b, c) + 1, true_nm(a, c))
+}
+
+// Two vectors are shorter than `u` and `v`, and their sum is no shorter than `sum`.
+proof fn sum_is_shorter(ux: Int, uy: Int, vx: Int, vy: Int, u: Int, v: Int, sum: Int) {
+  require u > 0 and v > 0 and ux * ux + uy * uy < u * u and vx * vx + vy * vy < v * v
+  require sum * sum <= (ux + vx) * (ux + vx) + (uy + vy) * (uy + vy)
+  claim sum < u + v
+
+  (dot, cross) = (ux * vx + uy * vy, ux * vy - uy * vx)
+  cauchy_schwarz(dot, cross, ux * ux + uy * uy, vx * vx + vy * vy, u, v)
+  prove sum * sum < (u + v) * (u + v)
+}
+
+proof fn cauchy_schwarz(dot: Int, cross: Int, u_squared: Int, v_squared: Int, u: Int, v: Int) {
+  require u > 0 and v > 0 and 0 <= u_squared < u * u and 0 <= v_squared < v * v
+  require dot * dot + cross * cross == u_squared * v_squared
+  claim dot <= u * v
+
+  prove u_squared * v_squared <= (u * u) * (v * v)
+}
+
+pub proof fn is_same_backward(line: [Point]) {
+  claim nm_of(line.reversed()) == nm_of(line)
+
+  if line.size >= 2 {
+    (rest, last) = (line[..line.size - 1], line[line.size - 1])
+    is_same_backward(rest)
+    adds_up([last, rest[rest.size - 1]], rest.reversed())
+    prove line.reversed() == [last, rest[rest.size - 1]] + rest.reversed()[1..]
+  }
 }
 
 expect between(Point { x: 3, y: 0 }, Point { x: 0, y: 4 }) == 5 * nm_per_cm

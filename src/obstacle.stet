@@ -1,6 +1,7 @@
 // What runners have to go round. All of the arithmetic is exact, so a line that just grazes a
 // corner is always told from one that clips it.
 import ./geometry { Coordinate, map_size, Point, Segment, Vector }
+import ./tautness { brushes }
 
 // A runner is a square that reaches this many centimeters to the north, south, east and west of the
 // line. It may touch an obstacle, but not overlap one.
@@ -90,8 +91,22 @@ pub fn Obstacle.bounds(self) -> Block {
 // from the obstacle, diagonally.
 pub data Corner { at: Point, outward: Vector }
 
+pub spec fn Obstacle.has_corner(self, corner: Corner) -> Bool {
+  Corner { at, outward } = corner
+  (x, y) = (at.x - 30 * outward.x, at.y - 30 * outward.y)
+  outward.x.abs() == 1 and outward.y.abs() == 1 and match self {
+    :block(block) => x == (if outward.x > 0 { block.east } else { block.west })
+      and y == (if outward.y > 0 { block.north } else { block.south })
+    :barrier(Segment { from, to }) => (x == from.x and y == from.y) or (x == to.x and y == to.y)
+  }
+}
+
 // Leaves out any that are off the map. Some of a barrier's may be inside its own clearance.
 pub fn Obstacle.corners(self) -> List<Corner> {
+  claim every corner: Corner {
+    if @has_corner(corner) { result.has(corner) }
+  }
+
   var corners = List<Corner>()
   for (east, north) in [(1, 1), (-1, 1), (-1, -1), (1, -1)] {
     tips: List<(Int, Int)> = match self {
@@ -116,6 +131,8 @@ pub fn Obstacle.corners(self) -> List<Corner> {
 
 // A taut line only brushes past a corner, so it never heads straight into one or out of it.
 pub fn Corner.can_bend_toward(self, next: Point) -> Bool {
+  claim if brushes(self, next) { result }
+
   heading = @at.toward(next)
   heading.x * heading.y * @outward.x * @outward.y <= 0
 }

@@ -36,6 +36,8 @@ fn rejoining_point(from: Mark, to: Mark, by_route: [Int]) -> Size? {
 }
 
 fn mark_at(network: Network, spots: [Spot], by_route: [Int], index: Size) -> Mark {
+  proved require every spot in spots { network.has_spot(spot) }
+
   search = network.search_from(spots[index])
   shortest = spots.map(spot => network.distance_to(search, spot) else panic("the leg gets there"))
   Mark { index, by_route: by_route[index], shortest }
