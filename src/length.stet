@@ -35,6 +35,8 @@ pub fn between(from: Point, to: Point) -> Nanometers {
 }
 
 pub spec fn nm_of(line: [Point]) -> Int {
+  claim result >= 0
+
   if line.size < 2 { return 0 }
   nm_of(line[..line.size - 1]) + true_nm(line[line.size - 2], line[line.size - 1])
 }

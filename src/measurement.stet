@@ -6,11 +6,12 @@ import ./ground { Ground }
 import ./itinerary { are_between, passes, points_from, runs_course, stops_of, tours }
 import ./network { Network }
 import ./legality { is_legal }
-import ./length { nm_per_cm }
+import ./length { nm_of, nm_per_cm }
 import ./ranking
 import ./shortcuts { Shortcut }
 import ./tape { nm_along, Tape }
 import ./taut
+import ./tautness { is_least_on }
 import ./town { Street, Town }
 
 pub data Measurement {
@@ -39,6 +40,13 @@ pub fn measure(town: Town, course: Course) -> Measurement {
     is_legal(section.stretch(), town.streets, course.barriers)
   }
 
+  // No taut line past the same stops is shorter.
+  claim is_least_on(
+    Ground(town.streets, course.barriers),
+    nm_along(result.line.sections),
+    stops_of(town, course),
+  )
+
   network = Network(Ground(town.streets, course.barriers))
   line = runners_line(network, town, course)
   confirm_legal(line, town.streets, course.barriers)
@@ -57,16 +65,22 @@ fn runners_line(network: Network, town: Town, course: Course) -> Tape {
   proved require tours(course.route, town)
   claim result.total_cm == nm_along(result.sections) / 10_000_000
   claim runs_course(result.sections, town, course)
+  claim is_least_on(network.ground, nm_along(result.sections), stops_of(town, course))
 
   spec stops = stops_of(town, course)
   var line: List<Point> = [town.start]
   for i, leg in course.legs(town) {
     invariant line.size >= 1 and line[0] == town.start and line[line.size - 1] == stops[i]
     invariant passes(line, stops[..i + 1])
+    invariant is_least_on(network.ground, nm_of(line), stops[..i + 1])
 
     (from, to) = (leg[0], leg[leg.size - 1])
+    prove stops[..i + 2] == stops[..i + 1] + [to]
+    proof tautness.one_more_leg(network.ground, nm_of(line), stops[..i + 1], to, 0)
     if from == to { continue }
     way = network.shortest_line(from, to) else panic("the leg itself is a way through")
+    proof tautness.one_more_leg(network.ground, nm_of(line), stops[..i + 1], to, nm_of(way))
+    proof length.adds_up(line, way)
     proof itinerary.still_passes(line, way[1..], stops[..i + 1])
     line.extend(way[1..])
   }

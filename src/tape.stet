@@ -30,6 +30,7 @@ pub fn Tape.along(line: [Point]) -> Tape {
 
   // The total is the sections' length, rounded down, and each is right to within a centimeter.
   claim result.total_cm == nm_along(result.sections) / 10_000_000
+  claim nm_along(result.sections) == length.nm_of(line)
   claim every section in result.sections {
     (section.cm * 10_000_000 - length.true_nm(section.from, section.to)).abs() < 10_000_000
   }
@@ -37,6 +38,7 @@ pub fn Tape.along(line: [Point]) -> Tape {
   var sections = List<Section>(), nm = 0, total_cm = 0
   for i in 1..line.size {
     invariant nm == nm_along(sections) and nm >= 0 and total_cm == nm / nm_per_cm
+    invariant nm == length.nm_of(line[..min(i, line.size)])
 
     (from, to) = (line[i - 1], line[i])
     nm += length.between(from, to)

@@ -4,7 +4,7 @@
 // of all lines is a taut one. That's a theorem of geometry, which isn't proved here.
 import ./geometry { Point, Segment }
 import ./ground { Ground }
-import ./itinerary { joins }
+import ./itinerary { are_between, joins }
 import ./length { nm_of }
 import ./obstacle { Corner }
 
@@ -46,5 +46,35 @@ pub spec fn is_unbeaten(found: List<Point>?, ground: Ground, from: Point, to: Po
     if joins(rival, from, to) and is_taut_on(ground, rival) {
       found is some(line) and nm_of(line) <= nm_of(rival) + rival.size
     }
+  }
+}
+
+// Whether no way from each stop to the next, by taut legs, is shorter than `nm`.
+pub spec fn is_least_on(ground: Ground, nm: Int, stops: [Point]) -> Bool {
+  every legs: List<List<Point>> {
+    if are_between(legs, stops) and (every leg in legs { is_taut_on(ground, leg) }) {
+      nm <= legs.sum(leg => nm_of(leg) + leg.size)
+    }
+  }
+}
+
+pub proof fn one_more_leg(ground: Ground, nm: Int, stops: [Point], next: Point, leg_nm: Int) {
+  require stops.size >= 1 and is_least_on(ground, nm, stops)
+  require leg_nm == 0 or is_least_leg(ground, leg_nm, stops[stops.size - 1], next)
+  claim is_least_on(ground, nm + leg_nm, stops + [next])
+
+  prove every legs: List<List<Point>> {
+    if are_between(legs, stops + [next]) and (every leg in legs { is_taut_on(ground, leg) }) {
+      nm + leg_nm <= legs.sum(leg => nm_of(leg) + leg.size)
+    }
+  } by {
+    prove are_between(legs[..legs.size - 1], stops)
+    prove nm <= legs[..legs.size - 1].sum(leg => nm_of(leg) + leg.size)
+  }
+}
+
+spec fn is_least_leg(ground: Ground, nm: Int, from: Point, to: Point) -> Bool {
+  every rival: List<Point> {
+    if joins(rival, from, to) and is_taut_on(ground, rival) { nm <= nm_of(rival) + rival.size }
   }
 }
