@@ -16,8 +16,18 @@ pub spec fn Ground.stands_for(self, streets: [Street], barriers: [Segment]) -> B
     and every x: Coordinate, y: Coordinate { @accounts_for(streets, x, y) }
 }
 
+// Nothing else is an obstacle.
+pub spec fn Ground.has_only(self, streets: [Street], barriers: [Segment]) -> Bool {
+  every obstacle in @obstacles {
+    match obstacle {
+      :block(block) => block.is_off(streets)
+      :barrier(barrier) => barriers.has(barrier)
+    }
+  }
+}
+
 pub fn Ground.new(streets: [Street], barriers: [Segment]) -> Ground {
-  claim result.stands_for(streets, barriers)
+  claim result.stands_for(streets, barriers) and result.has_only(streets, barriers)
 
   Ground {
     obstacles: blocks_between(streets).map(block => Obstacle.block(block))
@@ -39,8 +49,14 @@ fn blocks_between(streets: [Street]) -> List<Block> {
     is_built(result, x, y) or any street in streets { street.covers(x, y) }
   }
 
+  claim every block in result { block.is_off(streets) }
+
   var blocks: List<Block> = [Block { west: -1, south: -1, east: map_size + 1, north: map_size + 1 }]
-  for street in streets { blocks = all_without(blocks, street) }
+  for done, street in streets {
+    invariant every block in blocks { block.is_off(streets[..done]) }
+
+    blocks = all_without(blocks, street)
+  }
 
   blocks
 }

@@ -7,11 +7,11 @@ import ./ground { Ground }
 import ./obstacle { Block, Obstacle }
 import ./town { Street }
 
-spec fn x_at(stretch: Segment, part: Int, whole: Int) -> Int {
+pub spec fn x_at(stretch: Segment, part: Int, whole: Int) -> Int {
   stretch.from.x * (whole - part) + stretch.to.x * part
 }
 
-spec fn y_at(stretch: Segment, part: Int, whole: Int) -> Int {
+pub spec fn y_at(stretch: Segment, part: Int, whole: Int) -> Int {
   stretch.from.y * (whole - part) + stretch.to.y * part
 }
 
@@ -102,7 +102,7 @@ proof fn point_is_on_street(
   prove ground.accounts_for(streets, x / whole, y / whole)
 }
 
-proof fn is_between(a: Int, b: Int, part: Int, whole: Int) {
+pub proof fn is_between(a: Int, b: Int, part: Int, whole: Int) {
   require 0 <= part <= whole
   claim min(a, b) * whole <= a * (whole - part) + b * part <= max(a, b) * whole
 }

@@ -2,6 +2,7 @@
 // corner is always told from one that clips it.
 import ./geometry { Coordinate, map_size, Point, Segment, Vector }
 import ./tautness { brushes }
+import ./town { Street }
 
 // A runner is a square that reaches this many centimeters to the north, south, east and west of the
 // line. It may touch an obstacle, but not overlap one.
@@ -17,6 +18,13 @@ pub data Block { west: Wall, south: Wall, east: Wall, north: Wall }
 // Whether it has the square centimeter with this southwest corner.
 pub spec fn Block.covers(self, x: Int, y: Int) -> Bool {
   @west <= x < @east and @south <= y < @north
+}
+
+// Whether it has some area, and none of that is street.
+pub spec fn Block.is_off(self, streets: [Street]) -> Bool {
+  @west < @east and @south < @north and every street in streets {
+    street.east <= @west or @east <= street.west or street.north <= @south or @north <= street.south
+  }
 }
 
 pub type Obstacle = block(Block) | barrier(Segment)
