@@ -11,7 +11,7 @@ import ./ranking
 import ./shortcuts { Shortcut }
 import ./tape { nm_along, Tape }
 import ./taut
-import ./tautness { is_least_on }
+import ./tautness { is_least, is_least_on }
 import ./town { Street, Town }
 
 pub data Measurement {
@@ -41,14 +41,22 @@ pub fn measure(town: Town, course: Course) -> Measurement {
   }
 
   // No taut line past the same stops is shorter.
-  claim is_least_on(
-    Ground(town.streets, course.barriers),
+  claim is_least(
     nm_along(result.line.sections),
     stops_of(town, course),
+    town.streets,
+    course.barriers,
   )
 
   network = Network(Ground(town.streets, course.barriers))
   line = runners_line(network, town, course)
+  proof tautness.holds_in_town(
+    network.ground,
+    nm_along(line.sections),
+    stops_of(town, course),
+    town.streets,
+    course.barriers,
+  )
   confirm_legal(line, town.streets, course.barriers)
   legs = course.legs(town).map(leg => taut.pull(network.ground, leg))
   Measurement {

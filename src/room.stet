@@ -47,6 +47,27 @@ pub spec fn has_room(stretch: Segment, streets: [Street], barriers: [Segment]) -
   }) and every barrier in barriers { keeps_away(stretch, barrier) }
 }
 
+pub proof fn room_at_end(stretch: Segment, streets: [Street], barriers: [Segment]) {
+  require has_room(stretch, streets, barriers)
+  claim has_room(Segment { from: stretch.to, to: stretch.to }, streets, barriers)
+
+  end = Segment { from: stretch.to, to: stretch.to }
+  prove every at: Fraction, x: Int, y: Int {
+    if treads_on(end, at, x, y) { is_paved(streets, x, y) }
+  } by {
+    prove if treads_on(end, at, x, y) {
+      treads_on(stretch, Fraction { part: at.whole, whole: at.whole }, x, y)
+    }
+  }
+
+  prove every barrier in barriers, at: Fraction, on: Fraction {
+    not (at.is_proper() and on.is_proper() and are_near(end, at, barrier, on))
+  } by {
+    prove are_near(end, at, barrier, on)
+      == are_near(stretch, Fraction { part: at.whole, whole: at.whole }, barrier, on)
+  }
+}
+
 // A stretch with room is clear.
 pub proof fn room_is_clear(
   ground: Ground,
