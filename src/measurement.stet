@@ -9,7 +9,7 @@ import ./legality { is_legal }
 import ./length { nm_of, nm_per_cm }
 import ./ranking
 import ./shortcuts { Shortcut }
-import ./tape { nm_along, Tape }
+import ./tape { nm_along, Tape, turns_along }
 import ./taut
 import ./tautness { is_least, is_least_on }
 import ./town { Street, Town }
@@ -34,6 +34,9 @@ pub fn measure(town: Town, course: Course) -> Measurement {
   // A course qualifies if its line is long enough, and never if it's short by even a nanometer.
   claim result.qualifies == (nm_along(result.line.sections) >= town.target_cm * 10_000_000)
   claim result.line.total_cm == nm_along(result.line.sections) / 10_000_000
+  claim result.over_cm == result.line.total_cm - town.target_cm
+  claim result.qualifies == (result.over_cm >= 0)
+  claim result.turns == turns_along(result.line.sections)
 
   // The line never leaves the street, and never touches a barrier.
   claim every section in result.line.sections {

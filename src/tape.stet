@@ -50,13 +50,33 @@ pub fn Tape.along(line: [Point]) -> Tape {
   Tape { total_cm, sections }
 }
 
+// Whether the second section is the first one made longer or shorter.
+spec fn head_the_same_way(a: Section, b: Section) -> Bool {
+  (x, y) = (a.to.x - a.from.x, a.to.y - a.from.y)
+  (next_x, next_y) = (b.to.x - b.from.x, b.to.y - b.from.y)
+  a.from != a.to
+    and x.sign() == next_x.sign()
+    and y.sign() == next_y.sign()
+    and x * next_y == y * next_x
+}
+
+pub spec fn turns_along(sections: [Section]) -> Int {
+  range_list(1, sections.size).count(i => not head_the_same_way(sections[i - 1], sections[i]))
+}
+
 // How often the line changes direction.
 pub fn Tape.turns(self) -> Int {
+  claim result == turns_along(@sections)
+
   var turns = 0
   for i in 1..@sections.size {
+    invariant turns == range_list(1, min(i, @sections.size))
+      .count(k => not head_the_same_way(@sections[k - 1], @sections[k]))
+
     (before, after) = (@sections[i - 1], @sections[i])
     (a, b) = (before.from.toward(before.to), after.from.toward(after.to))
     goes_straight_on = a.x * b.y == a.y * b.x and a.x * b.x + a.y * b.y > 0
+    prove goes_straight_on == head_the_same_way(before, after)
     if not goes_straight_on { turns += 1 }
   }
 
