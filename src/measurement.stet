@@ -25,31 +25,35 @@ pub data Measurement {
 
 pub Measurement is Json
 
-pub fn measure(town: Town, course: Course) -> Measurement {
-  require course.fault(town) is none
+// All that's proved of a measurement.
+pub spec fn Measurement.is_of(self, town: Town, course: Course) -> Bool {
+  opaque
 
-  // The line is unbroken, and goes from the start to the finish by the landmarks in order.
-  claim runs_course(result.line.sections, town, course)
+  claim if result { @qualifies == (@line.total_cm >= town.target_cm) }
+
+  (sections, nm) = (@line.sections, nm_along(@line.sections))
 
   // A course qualifies if its line is long enough, and never if it's short by even a nanometer.
-  claim result.qualifies == (nm_along(result.line.sections) >= town.target_cm * 10_000_000)
-  claim result.line.total_cm == nm_along(result.line.sections) / 10_000_000
-  claim result.over_cm == result.line.total_cm - town.target_cm
-  claim result.qualifies == (result.over_cm >= 0)
-  claim result.turns == turns_along(result.line.sections)
+  reads_true = @qualifies == (nm >= town.target_cm * 10_000_000)
+    and @line.total_cm == nm / 10_000_000
+    and @over_cm == @line.total_cm - town.target_cm
+    and @turns == turns_along(sections)
 
   // The line never leaves the street, and never touches a barrier.
-  claim every section in result.line.sections {
+  keeps_to_streets = every section in sections {
     is_legal(section.stretch(), town.streets, course.barriers)
   }
 
-  // No taut line past the same stops is shorter.
-  claim is_least(
-    nm_along(result.line.sections),
-    stops_of(town, course),
-    town.streets,
-    course.barriers,
-  )
+  // It's unbroken, and goes from the start to the finish by the landmarks in order. No taut line
+  // that does so is shorter.
+  is_shortest_way = runs_course(sections, town, course)
+    and is_least(nm, stops_of(town, course), town.streets, course.barriers)
+  reads_true and keeps_to_streets and is_shortest_way
+}
+
+pub fn measure(town: Town, course: Course) -> Measurement {
+  require course.fault(town) is none
+  claim result.is_of(town, course)
 
   network = Network(Ground(town.streets, course.barriers))
   line = runners_line(network, town, course)
@@ -70,6 +74,19 @@ pub fn measure(town: Town, course: Course) -> Measurement {
     route_cm: legs.sum(leg => length.of_line(leg)) / nm_per_cm,
     shortcuts: legs.flat_map(leg => shortcuts.on_leg(town, network, leg)),
   }
+}
+
+// A measurement, with what it's of, so that it can't be saved under anything else.
+pub type Survey {
+  pub readonly town: Town,
+  pub readonly course: Course,
+  pub readonly measured: Measurement,
+}
+  claim @measured.is_of(@town, @course)
+
+pub fn Survey.new(take town: Town, take course: Course) -> Survey {
+  measured = measure(town, course)
+  Survey { town, course, measured }
 }
 
 fn runners_line(network: Network, town: Town, course: Course) -> Tape {

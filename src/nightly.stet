@@ -9,7 +9,7 @@ import server/http
 import server/jobs
 import server/saved_state { Operator, Tx }
 import ./access
-import ./measurement { Measurement }
+import ./measurement { Survey }
 import ./state { database, Entry, EntryKey, State }
 
 data Sealed { player: Text, town_id: Text, night: Date }
@@ -54,19 +54,19 @@ fn seal(edit state: State, edit tx: Tx, key: EntryKey) {
   ToMeasure {}.add(edit tx, player, Sealed { player, town_id, night })
 }
 
-data Outcome { entry: Entry, measured: Measurement }
+data Outcome { entry: Entry, survey: Survey }
 
 // Returns none if the player has left.
 fn measure(operator: Operator, sealed: Sealed) -> Outcome? {
   entry = access.entry_to_measure(operator, try database.state().entries.get(sealed.key()))
   week = database.state().weeks.get(sealed.town_id) else panic("a town is never removed")
-  measured = cores.compute(() => measurement.measure(week.town, entry.course))
+  survey = cores.compute(() => Survey(week.town, entry.course))
     else fail error.unavailable("the measuring was interrupted")
-  Outcome { entry, measured }
+  Outcome { entry, survey }
 }
 
 fn save(edit state: State, edit tx: Tx, operator: Operator, sealed: Sealed, found: Outcome?) {
-  Outcome { entry, measured } = found else return
+  Outcome { entry, survey } = found else return
   tx.act_for(operator, sealed.player)
-  state.record((tx.user_id, sealed.town_id, sealed.night), entry, measured)
+  state.record((tx.user_id, sealed.town_id, sealed.night), entry, survey)
 }

@@ -4,8 +4,9 @@ import server/private_rows { Private }
 import server/saved_state { Tx }
 import server/store
 import ./calendar
+import ./consistency { is_consistent }
 import ./course { Course }
-import ./measurement { Measurement }
+import ./measurement { Measurement, Survey }
 import ./ranking { Score }
 import ./town { Town }
 
@@ -59,18 +60,30 @@ pub fn State.is_open(self, town_id: Str, now: Moment) -> Bool {
 pub fn State.is_sealed(self, key: EntryKey) -> Bool { @entries.has(key) and not @unsealed.has(key) }
 
 // Saves an entry's measurement, and ranks it if it's the player's best in that town.
-pub fn State.record(edit self, key: EntryKey, entry: Entry, measured: Measurement) {
+pub fn State.record(edit self, key: EntryKey, entry: Entry, survey: Survey) {
   // What's ranked is the length that was measured.
   claim every id: (Text, Text) {
     @standings.row(id) == (old @standings).row(id)
-      or (id == (key.0, key.1) and @standings.row(id)?.total_cm == some(measured.line.total_cm))
+      or (id == (key.0, key.1)
+        and @standings.row(id)?.total_cm == some(survey.measured.line.total_cm))
   }
+
+  claim if (old @entries).has(key) {
+    @measurements.row(key) == some(Private(key.0, survey.measured))
+  }
+
+  claim if is_consistent(old self) { is_consistent(self) }
 
   if not @entries.has(key) { return }  // The player left while it was being measured.
   (player, town_id, night) = key
-  @measurements.insert(key, Private(player, measured))
-
   week = @weeks.get(town_id) else panic("a town is never removed")
+  is_same_entry = @is_sealed(key) and @entries.get(key) == some(Private(player, entry))
+  if not is_same_entry or survey.course != entry.course or survey.town != week.town {
+    panic("this isn't the course or the town that was measured")
+  }
+
+  measured = survey.measured
+  @measurements.insert(key, Private(player, measured))
   score = Score {
     night,
     total_cm: measured.line.total_cm,
@@ -81,6 +94,10 @@ pub fn State.record(edit self, key: EntryKey, entry: Entry, measured: Measuremen
 
   if score.improves_on(@standings.get((player, town_id)), week.town.target_cm) {
     @standings.put((player, town_id), score)
+  }
+
+  prove if is_consistent(old self) { is_consistent(self) } by {
+    consistency.kept_by_recording(old self, self, key, score)
   }
 }
 
@@ -152,5 +169,10 @@ pub State is saved_state.Stored {
     kept_far_enough =
       tx.keeps_rule("a course that's shorter than the target is never ranked", far_enough)
     proved require kept_far_enough
+
+    // Only tests skip their proofs, to break the rules above on purpose.
+    if not tx.skips_proof {
+      proved require if is_consistent(before) { is_consistent(after) }
+    }
   }
 }

@@ -1,7 +1,9 @@
 // These tests break each rule in `State.rules` on purpose. The routes never do, so nothing else
 // would notice if a rule were weakened or removed.
+import sim
+import tasks
 import ./measurement { measure }
-import ./samples { high_route, ladder }
+import ./samples { across_low_road, high_route, ladder }
 
 fn week() -> Week { Week { town: ladder(), closes_at: Moment.epoch() + 168h } }
 
@@ -103,4 +105,29 @@ test "a course that's shorter than the target is never ranked" {
   score = Score { night: key(0).2, total_cm, barriers: 0, turns: 0, submitted_at: Moment.epoch() }
   is_ranked = is_allowed("ann", state => state.standings.put(("ann", "ladder"), score))
   expect is_ranked == (total_cm == 25_000)
+}
+
+// Returns whether a measurement of this town and course is saved under Ann's entry.
+fn is_recorded(is_sealed: Bool, town: Town, course: Course, entered: Course) -> Bool {
+  tasks.isolated(() => {
+    var state = with_entry(is_sealed)
+    state.record(
+      key(0),
+      Entry { course: entered, submitted_at: Moment.epoch() },
+      Survey(town, course),
+    )
+    state.measurements.has(key(0))
+  }) catch _ {
+    false
+  }
+}
+
+test "a measurement is only saved under its own town and course, once that's sealed" {
+  sim.allow_panics(3)  // Each refusal is one.
+  own = Course { route: high_route(), barriers: [] }
+  other = Course { ..own, barriers: [across_low_road(5000)] }
+  expect is_recorded(true, ladder(), own, own)
+  expect not is_recorded(false, ladder(), own, own)
+  expect not is_recorded(true, Town { ..ladder(), target_cm: 1 }, own, own)
+  expect not is_recorded(true, ladder(), other, each(own, other))
 }
