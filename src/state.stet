@@ -121,7 +121,7 @@ pub State is saved_state.Stored {
   // saved.
   fn rules(before: State, after: State, edit tx: Tx) {
     // A new table won't compile until it's listed here.
-    State { weeks, entries, unsealed: _, measurements, standings } = after
+    State { weeks, entries, unsealed, measurements, standings } = after
 
     towns_are_fixed = weeks.all_old_rows(before.weeks, _ => false)
     kept_towns_are_fixed = tx.keeps_rule("a town never changes", towns_are_fixed)
@@ -151,6 +151,21 @@ pub State is saved_state.Stored {
     kept_stays_sealed = tx.keeps_rule("a sealed course can't be replaced", stays_sealed)
     proved require kept_stays_sealed
 
+    // If one weren't waiting, nothing would ever seal it or measure it.
+    is_due = entries.all_changes(before.entries, (key, _, entry) => {
+      entry is none or unsealed.get(key) == some(calendar.midnight(key.2))
+    })
+
+    kept_is_due = tx.keeps_rule("a course that's entered is due at its night's end", is_due)
+    proved require kept_is_due
+
+    never_unsealed = unsealed.all_changes(before.unsealed, (key, _, due_at) => {
+      due_at is none or (due_at == some(calendar.midnight(key.2)) and not before.is_sealed(key))
+    })
+
+    kept_never_unsealed = tx.keeps_rule("a course is never put off, or unsealed", never_unsealed)
+    proved require kept_never_unsealed
+
     measured_once = measurements.all_changes(before.measurements, (key, earlier, measured) => {
       if measured is none {
         not entries.has(key)
@@ -159,7 +174,9 @@ pub State is saved_state.Stored {
       }
     })
 
-    tx.guard_rule("a course is measured once, after it's sealed", measured_once)
+    kept_measured_once =
+      tx.keeps_rule("a course is measured once, after it's sealed", measured_once)
+    proved require kept_measured_once
 
     far_enough = standings.all_changes(before.standings, ((_, town_id), _, score) => {
       score is not some(ranked)

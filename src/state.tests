@@ -50,6 +50,7 @@ fn enter(edit state: State, entry_key: EntryKey, owner: Str = "ann") {
   }
 
   state.entries.put(entry_key, Private(owner, entry))
+  state.unsealed.put(entry_key, calendar.midnight(entry_key.2))
 }
 
 test "a player can change only their own courses" {
@@ -67,7 +68,7 @@ test "a course is entered for tonight, in a town that's open" {
 fn with_entry(is_sealed: Bool) -> State {
   var state = with_one_town()
   enter(edit state, key(0))
-  if not is_sealed { state.unsealed.put(key(0), Moment.epoch() + 24h) }
+  if is_sealed { state.unsealed.remove(key(0)) }
   state
 }
 
@@ -83,6 +84,28 @@ test "a sealed course can't be replaced" {
   })
 
   expect replaced == not is_sealed
+}
+
+test "a course that's entered is due at its night's end" {
+  expect not is_allowed("ann", state => {
+    enter(edit state, key(0))
+    state.unsealed.remove(key(0))
+  })
+}
+
+test "a course is never put off, or unsealed" {
+  (waiting, sealed) = (with_entry(false), with_entry(true))
+  expect is_allowed_from(waiting, "", state => state.unsealed.remove(key(0)))
+  expect not is_allowed_from(
+    waiting,
+    "ann",
+    state => state.unsealed.put(key(0), Moment.epoch() + 48h),
+  )
+  expect not is_allowed_from(
+    sealed,
+    "ann",
+    state => state.unsealed.put(key(0), Moment.epoch() + 24h),
+  )
 }
 
 fn put_measurement(edit state: State, cm: Int) {
