@@ -288,6 +288,20 @@ test "each player's best qualifying course of the week is ranked" with scenarios
   })
 }
 
+test "a standing has the night, length, barriers and turns of its own course" with scenarios {
+  with_server(() => {
+    (town, ann) = (post_town(ladder()), sign_up("ann"))
+    nights: List<List<Coordinate>> = [[5000, 15_000, 16_000], [5000, 6000], []]
+    for closed in nights {
+      _ = ann.put("{town}/course", course_closing(closed))
+      pass_a_night()
+    }
+
+    expect anonymous().get("{town}/standings").json_at("items")
+      == `[{"rank":1,"player":"ann","night":"2027-03-02","total_cm":27323,"over_cm":2323,"barriers":2,"turns":3}]`
+  })
+}
+
 test "a player who leaves takes their rows with them, and nobody else's" with scenarios {
   with_server(() => {
     (town, ann, bo) = (post_town(ladder()), sign_up("ann"), sign_up("bo"))

@@ -7,6 +7,7 @@ import server/verbs { Verbs }
 import ./paging { Page, Wanted }
 import ./ranking { Score }
 import ./state { database, place_in }
+import ./town { Target }
 
 pub fn add_routes(edit router: http.Router<Text>) {
   router.read("GET /towns/:town_id/standings", list)
@@ -22,6 +23,14 @@ data Standing is Json {
   turns: Int,
 }
 
+fn standing(rank: Int, player: Str, score: Score, target_cm: Target) -> Standing {
+  claim result.total_cm == score.total_cm and target_cm + result.over_cm == score.total_cm
+  claim (result.night, result.barriers, result.turns) == (score.night, score.barriers, score.turns)
+
+  Score { night, total_cm, barriers, turns, .. } = score
+  Standing { rank, player, night, total_cm, over_cm: total_cm - target_cm, barriers, turns }
+}
+
 fn list(_: Anyone, request: Request, town_id: Str, wanted: Wanted) -> Page<Standing> {
   players = database.members()
   database.read(request, state => {
@@ -30,9 +39,7 @@ fn list(_: Anyone, request: Request, town_id: Str, wanted: Wanted) -> Page<Stand
     page = ranked.page(wanted.from, wanted.limit, ((player_id, _), score) => {
       player = try players.get(player_id)  // One who has just left may still have a row.
       ahead = state.standings.all_by(it => it.place).under(town_id).before(place_in(town_id, score))
-      Score { night, total_cm, barriers, turns, .. } = score
-      (rank, over_cm) = (ahead.count() + 1, total_cm - target_cm)
-      Standing { rank, player: player.name, night, total_cm, over_cm, barriers, turns }
+      standing(ahead.count() + 1, player.name, score, target_cm)
     })
 
     Page { items: page.items, next: page.next }
