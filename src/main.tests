@@ -11,7 +11,7 @@ import server/two_worlds
 import ./course { Course, Route }
 import ./geometry { Coordinate }
 import ./samples { across_low_road, at, high_route, ladder, ladder_with_sights }
-import ./town { Town }
+import ./town { Street, Town }
 
 fn with_server(scenario: fn()) {
   scenarios.run(
@@ -346,7 +346,8 @@ test "nobody else can tell that Ann has entered a course" with scenarios {
 // Creates one player. The next two tests find each route by themselves.
 fn set_up_customer(name: Str) -> Customer {
   (player, spare) = (sign_up(name), log_in(name))
-  town = post_town(ladder())
+  streets = ladder().streets.map(street => Street { ..street, name: "{street.name} of {name}" })
+  town = post_town(Town { ..ladder(), streets })
   night = player.put("{town}/course", course_closing([5000])).text_at("night")
   _ = player.get("{town}/courses/{night}/map.svg")
   Customer {
@@ -357,9 +358,21 @@ fn set_up_customer(name: Str) -> Customer {
   }
 }
 
+// A course has no text by which a leak could be recognized. But its town's streets have the
+// player's name, which its map shows, and so do its shortcuts once it's measured.
+fn set_up_measured_customer(name: Str) -> Customer {
+  customer = set_up_customer(name)
+  pass_a_night()
+
+  // By now, leaving needs the password, which the test can't guess.
+  password = json.object().put("password", "{name}2 password").finish()
+  expect sign_up("{name}2").call("DELETE", "/me", password).status() == 204
+  customer
+}
+
 test "each route keeps players apart" with scenarios {
   set_time_limit(5m)
-  access_test.run(with_server, set_up_customer, [
+  access_test.run(with_server, set_up_measured_customer, [
     // Towns and their standings are public.
     :shared("GET /towns"),
     :shared("GET /towns/:town_id"),
