@@ -1,4 +1,6 @@
 // The routes for a player's own courses.
+part proofs/privacy
+
 import error
 import json { Json }
 import time { Date }
@@ -85,23 +87,32 @@ fn own_entry(state: State, player: SignedIn<Text>, town_id: Str, night: Date) ->
 
 data EntriesReply is Json { items: List<EntryReply> }
 
+fn own_keys(state: State, player: SignedIn<Text>, town_id: Str) -> List<EntryKey> {
+  state.entries.keys_in(:under((player.id, town_id)))
+}
+
 // There's at most one for each night of the week, so this has no pages.
+fn own_entries(state: State, player: SignedIn<Text>, town_id: Str) -> EntriesReply {
+  if not state.weeks.has(town_id) { fail error.not_found() }
+  keys = own_keys(state, player, town_id)
+  EntriesReply {
+    items: keys.map(((_, _, night)) => {
+      own_entry(state, player, town_id, night) else panic("its key was just listed")
+    }),
+  }
+}
+
 fn list(player: SignedIn<Text>, request: Request, town_id: Str) -> EntriesReply {
-  database.read(request, state => {
-    if not state.weeks.has(town_id) { fail error.not_found() }
-    keys = state.entries.all().under((player.id, town_id)).keys()
-    EntriesReply {
-      items: keys.filter_map(((_, _, night)) => own_entry(state, player, town_id, night)),
-    }
-  })
+  database.read(request, state => own_entries(state, player, town_id))
+}
+
+fn own_map(state: State, player: SignedIn<Text>, town_id: Str, night: Date) -> Text {
+  week = error.found(state.weeks.get(town_id))
+  entry = error.found(own_entry(state, player, town_id, night))
+  drawing.of_course(week.town, entry.course, entry.measurement)
 }
 
 fn draw(player: SignedIn<Text>, request: Request, town_id: Str, night: Date) -> Response {
-  svg = database.read(request, state => {
-    week = error.found(state.weeks.get(town_id))
-    entry = error.found(own_entry(state, player, town_id, night))
-    drawing.of_course(week.town, entry.course, entry.measurement)
-  })
-
+  svg = database.read(request, state => own_map(state, player, town_id, night))
   http.bytes(200, "image/svg+xml", svg.into_bytes())
 }

@@ -343,6 +343,34 @@ test "nobody else can tell that Ann has entered a course" with scenarios {
   })
 }
 
+test "nobody else can tell that Ann's course was measured, if it fell short" with scenarios {
+  set_time_limit(5m)
+  two_worlds.run(with_server, worlds => {
+    (town, ann, bo) = (post_town(ladder()), sign_up("ann"), sign_up("bo"))
+    _ = bo.put("{town}/course", course_closing([5000]))
+    _ = worlds.secretly(
+      owner: ann,
+      outsiders: [bo, log_in("measurer"), anonymous()],
+      () => ann.put("{town}/course", course_closing([])),
+    )
+    pass_a_night()
+  })
+}
+
+test "nobody else can tell which of two courses with the same score is Ann's" with scenarios {
+  set_time_limit(5m)
+  two_worlds.run(with_server, worlds => {
+    (town, ann, bo) = (post_town(ladder()), sign_up("ann"), sign_up("bo"))
+    _ = worlds.secretly_either(
+      owner: ann,
+      outsiders: [bo, log_in("measurer"), anonymous()],
+      () => ann.put("{town}/course", course_closing([5000])),
+      () => ann.put("{town}/course", course_closing([15_000])),
+    )
+    pass_a_night()
+  })
+}
+
 // Creates one player. The next two tests find each route by themselves.
 fn set_up_customer(name: Str) -> Customer {
   (player, spare) = (sign_up(name), log_in(name))
