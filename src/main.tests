@@ -11,7 +11,7 @@ import server/two_worlds
 import ./course { Course, Route }
 import ./geometry { Coordinate }
 import ./samples { across_low_road, at, high_route, ladder, ladder_with_sights }
-import ./town { Street, Town }
+import ./town { Town }
 
 fn with_server(scenario: fn()) {
   scenarios.run(
@@ -332,6 +332,25 @@ test "anyone gets a town's map, and only its player gets a course's" with scenar
   })
 }
 
+test "two players in one town each see their own course, map and measurement" with scenarios {
+  with_server(() => {
+    town = post_town(ladder())
+    players: List<(TestClient, Coordinate)> = [(sign_up("ann"), 5000), (sign_up("bo"), 15_000)]
+    for (player, x) in players { _ = player.put("{town}/course", course_closing([x])) }
+    pass_a_night()
+    for (player, x) in players {
+      (mine, map) = (player.get("{town}/courses"), player.get("{town}/courses/2027-03-01/map.svg"))
+      expect mine.int_at("items.size") == 1
+        and mine.json_at("items.0.course") == course_closing([x])
+      expect mine.int_at("items.0.measurement.line.sections.0.to.x")
+        == if x == 5000 { 970 } else { 10_030 }
+      for (_, drawn) in players {
+        expect map.body.contains("{drawn},0 {drawn},-1000") == (drawn == x)
+      }
+    }
+  })
+}
+
 test "nobody else can tell that Ann has entered a course" with scenarios {
   two_worlds.run(with_server, worlds => {
     (town, ann, bo) = (post_town(ladder()), sign_up("ann"), sign_up("bo"))
@@ -371,12 +390,21 @@ test "nobody else can tell which of two courses with the same score is Ann's" wi
   })
 }
 
+// The players share one town, as real ones do, so a route that mixed them up would have the chance.
+fn with_a_town(scenario: fn()) {
+  with_server(() => {
+    _ = post_town(ladder())
+    scenario()
+  })
+}
+
 // Creates one player. The next two tests find each route by themselves.
+//
+// A course has no text, so a leak is recognized by its numbers. Each name's barrier is elsewhere.
 fn set_up_customer(name: Str) -> Customer {
   (player, spare) = (sign_up(name), log_in(name))
-  streets = ladder().streets.map(street => Street { ..street, name: "{street.name} of {name}" })
-  town = post_town(Town { ..ladder(), streets })
-  night = player.put("{town}/course", course_closing([5000])).text_at("night")
+  town = "/towns/{player.get("/towns").text_at("items.0.id")}"
+  night = player.put("{town}/course", course_closing([1000 * name.size])).text_at("night")
   _ = player.get("{town}/courses/{night}/map.svg")
   Customer {
     people: [player],
@@ -386,21 +414,9 @@ fn set_up_customer(name: Str) -> Customer {
   }
 }
 
-// A course has no text by which a leak could be recognized. But its town's streets have the
-// player's name, which its map shows, and so do its shortcuts once it's measured.
-fn set_up_measured_customer(name: Str) -> Customer {
-  customer = set_up_customer(name)
-  pass_a_night()
-
-  // By now, leaving needs the password, which the test can't guess.
-  password = json.object().put("password", "{name}2 password").finish()
-  expect sign_up("{name}2").call("DELETE", "/me", password).status() == 204
-  customer
-}
-
 test "each route keeps players apart" with scenarios {
   set_time_limit(5m)
-  access_test.run(with_server, set_up_measured_customer, [
+  access_test.run(with_a_town, set_up_customer, [
     // Towns and their standings are public.
     :shared("GET /towns"),
     :shared("GET /towns/:town_id"),
@@ -414,7 +430,7 @@ test "each route keeps players apart" with scenarios {
 }
 
 test "no sequence of requests breaks a rule" (seed: request_search.Seed) with scenarios {
-  request_search.run(with_server, seed, set_up_customer)
+  request_search.run(with_a_town, seed, set_up_customer)
 }
 
 test "an old session needs the password to delete the account" with scenarios {
