@@ -3,6 +3,7 @@ import json { Json }
 import ./course { Course }
 import ./geometry { Point, Segment }
 import ./ground { Ground }
+import ./inspection
 import ./itinerary { are_between, passes, points_from, runs_course, stops_of, tours }
 import ./network { Network }
 import ./legality { is_legal }
@@ -66,6 +67,10 @@ pub fn measure(town: Town, course: Course) -> Measurement {
   )
   confirm_legal(line, town.streets, course.barriers)
   legs = course.legs(town).map(leg => taut.pull(network.ground, leg))
+  if inspection.flaw_in(line.sections, legs, network.ground) is some(flaw) {
+    panic("the measured line has a flaw: {flaw}")
+  }
+
   Measurement {
     qualifies: ranking.qualifies(line.total_cm, town.target_cm),
     over_cm: line.total_cm - town.target_cm,
