@@ -35,6 +35,25 @@ test "runners pass the landmarks in the route's order" {
   expect points_of(line) == high_route() and line.total_cm == 30_000
 }
 
+test "every leg's shortcuts are reported, in order" {
+  cross = Landmark { name: "Cross", at: at(10_500, 500) }
+  (up, down) = (at(10_500, 5500), cross.at)
+  route: List<Point> = [
+    at(500, 500),
+    at(500, 5500),
+    up,
+    down,
+    up,
+    at(20_500, 5500),
+    at(20_500, 500),
+  ]
+  measured = measure(Town { ..ladder(), landmarks: [cross] }, Course { route, barriers: [] })
+  expect measured.shortcuts == [
+    Shortcut { saves_cm: 8169, streets: ["Low Road"], line: [at(500, 500), cross.at] },
+    Shortcut { saves_cm: 8169, streets: ["Low Road"], line: [cross.at, at(20_500, 500)] },
+  ]
+}
+
 test "a loop with no landmark has no length" {
   course = Course { route: [at(500, 500), at(900, 500), at(500, 500)], barriers: [] }
   line = measure(Town { ..ladder(), finish: at(500, 500) }, course).line
@@ -79,13 +98,15 @@ test "the total is the model's shortest way past the landmarks, rounded down" (s
 test "a course has shortcuts exactly when runners beat its route, and each is real" (seed: u32) {
   set_time_limit(120s)
   var rng = random.new(seed)
-  world = model.random_world(edit rng)
+  world = if seed % 4 == 0 { model.random_world(edit rng) } else { model.random_grid(edit rng) }
   (town, course) = random_course(edit rng, world) else return
   (Measurement { line, route_cm, shortcuts, .. }, fences) = (measure(town, course), world.fences())
   lost_cm = route_cm - line.total_cm
   expect lost_cm >= 0
   if lost_cm > 1 { expect not shortcuts.is_empty() }
-  expect shortcuts.sum(shortcut => shortcut.saves_cm) <= lost_cm + shortcuts.size
+  saved_cm = shortcuts.sum(shortcut => shortcut.saves_cm)
+  expect saved_cm <= lost_cm + shortcuts.size
+  expect lost_cm <= shortcuts.size * (saved_cm + shortcuts.size) + 1
   for Shortcut { line: way, .. } in shortcuts {
     for i in 1..way.size {
       expect world.allows(fences, Segment { from: way[i - 1], to: way[i] })

@@ -35,6 +35,30 @@ pub fn random_world(edit rng: random.Rng) -> World {
   world
 }
 
+// Streets that cross the whole lattice round small blocks, so that most walks have shortcuts. Few
+// in a `random_world` do.
+pub fn random_grid(edit rng: random.Rng) -> World {
+  var world = World { streets: [], barriers: random_world(edit rng).barriers }
+  for runs_north in [false, true] {
+    var low = 0
+    while low + 2 <= steps {
+      high = min(low + 2 + rng.below(2), steps)
+      (name, a, b, end) = ("Street {world.streets.size}", low * step, high * step, steps * step)
+      world.streets.push(
+        if runs_north {
+          Street { name, west: a, south: 0, east: b, north: end }
+        } else {
+          Street { name, west: 0, south: a, east: end, north: b }
+        }
+      )
+
+      low = high + 1 + rng.below(2)
+    }
+  }
+
+  world
+}
+
 fn side(a: (Int, Int), b: (Int, Int), c: (Int, Int)) -> Int {
   (b.0 - a.0) * (c.1 - a.1) - (b.1 - a.1) * (c.0 - a.0)
 }

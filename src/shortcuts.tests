@@ -1,5 +1,7 @@
+import random
 import ./geometry { Segment }
 import ./ground { Ground }
+import ./model
 import ./samples { across_low_road, at, high_route, ladder }
 import ./taut
 import ./town { Street }
@@ -37,8 +39,12 @@ test "two detours are two shortcuts, though the runners never touch the route in
     at(20_500, 500),
   ]
 
-  expect shortcuts_in(town, route).map(shortcut => shortcut.line)
+  shortcuts = shortcuts_in(town, route)
+  expect shortcuts.map(shortcut => shortcut.line)
     == [[at(500, 500), at(10_970, 970)], [at(10_970, 970), at(20_500, 500)]]
+
+  // The detours are 17,781.71 and 16,841.71 cm long, and the shortcuts are 10,480.54 and 9541.58.
+  expect shortcuts.map(shortcut => shortcut.saves_cm) == [7301, 7300]
 }
 
 test "another way that's just as long isn't a shortcut" {
@@ -56,4 +62,99 @@ test "the nearer end of a barrier is a shortcut, however little it saves" {
 test "a lap that nothing forces is skipped" {
   route = [at(500, 500), at(500, 5500), at(10_500, 5500), at(10_500, 500), at(500, 500)]
   expect shortcuts_in(ladder(), route).map(shortcut => shortcut.saves_cm) == [27_216]
+}
+
+// The model's shortest ways from each point of a leg.
+type Distances = Map<Point, Map<Point, F64>>
+
+fn cm_along(line: [Point]) -> F64 {
+  var cm = 0.0
+  for i in 1..line.size { cm += model.distance(line[i - 1], line[i]) }
+  cm
+}
+
+// How much shorter than the line the best way between its ends is.
+fn cm_wasted(line: [Point], distances: Distances) -> F64 {
+  cm_along(line) - distances[line[0]][line[line.size - 1]]
+}
+
+// Whether each shortcut in turn stands in for a later part of the leg, and saves just what it says,
+// and runners can't beat any part that's left. A leg may come to a point twice, so this tries each.
+fn account_for(shortcuts: [Shortcut], leg: [Point], distances: Distances) -> Bool {
+  first = shortcuts.first() else return cm_wasted(leg, distances) < 0.01
+  for from in 0..leg.size {
+    for to in from + 1..leg.size {
+      if first.line.first() != some(leg[from]) or first.line.last() != some(leg[to]) { continue }
+      saved = cm_wasted(leg[from..to + 1], distances)
+      if saved > 0.001
+          and (saved - F64(first.saves_cm)).abs() < 0.500_01
+          and cm_wasted(leg[..from + 1], distances) < 0.01
+          and account_for(shortcuts[1..], leg[to..], distances) {
+        return true
+      }
+    }
+  }
+
+  false
+}
+
+// The first street that the town lists at the middle of each stretch, without repeats in a row.
+fn names_along(line: [Point], streets: [Street]) -> List<Text> {
+  var names = List<Text>()
+  for i in 1..line.size {
+    (x, y) = (line[i - 1].x + line[i].x, line[i - 1].y + line[i].y)
+    street = streets.first_where(
+      it => 2 * it.west <= x < 2 * it.east and 2 * it.south <= y < 2 * it.north
+    ) else panic("it's off the street")
+    if names.last() != some(street.name) { names.push(street.name) }
+  }
+
+  names
+}
+
+// Returns the number of shortcuts.
+fn compare_with_model(world: model.World, route: [Point]) -> Int {
+  (town, fences) = (Town { ..ladder(), streets: world.streets }, world.fences())
+  leg = taut.pull(Ground(world.streets, world.barriers), route)
+  shortcuts = shortcuts_in(town, route, world.barriers)
+  distances = Map.of(Set.of(leg).keys(), point => (point, world.distances_from(point)))
+  expect account_for(shortcuts, leg, distances)
+  for Shortcut { line, streets, .. } in shortcuts {
+    expect cm_wasted(line, distances).abs() < 0.000_01
+    expect streets == names_along(line, world.streets)
+    for i in 1..line.size {
+      expect world.allows(fences, Segment { from: line[i - 1], to: line[i] })
+    }
+  }
+
+  // One shortcut saves all that can be saved. Several may save less, but not by this much.
+  (count, saved) = (F64(shortcuts.size), F64(shortcuts.sum(shortcut => shortcut.saves_cm)))
+  expect saved - count / 2.0 - 0.01
+    < cm_wasted(leg, distances)
+    < count * (saved + count / 2.0) + 0.01
+  shortcuts.size
+}
+
+// A route that goes out of its way to a few random points.
+fn random_tour(edit rng: random.Rng, world: model.World) -> List<Point>? {
+  (network, free) = (Network(Ground(world.streets, world.barriers)), world.free_points())
+  var tour: List<Point> = [try rng.choice(free)]
+  for _ in 0..2 + rng.below(3) {
+    tour.extend(network.shortest_line(tour[tour.size - 1], try rng.choice(free)) else continue)
+  }
+
+  if tour.size > 1 { tour } else { none }
+}
+
+test "each shortcut has the model's ends, saving and streets, and none is left out" (seed: u32) {
+  set_time_limit(120s)
+  var rng = random.new(seed)
+  world = if seed % 4 == 0 { model.random_world(edit rng) } else { model.random_grid(edit rng) }
+  _ = compare_with_model(world, random_tour(edit rng, world) else return)
+}
+
+test "two shortcuts on one leg, which few seeds give, are both as the model has them" {
+  var rng = random.new(u32(each(108, 133, 202, 289, 318, 452, 461, 659)))
+  world = model.random_grid(edit rng)
+  expect compare_with_model(world, random_tour(edit rng, world) else panic("there's room")) == 2
 }
