@@ -2,7 +2,7 @@
 //
 // A line that bends anywhere but round a corner has slack, and can be made shorter. So the shortest
 // of all lines is a taut one. That's a theorem of geometry, which isn't proved here.
-import ./geometry { Point, Segment }
+import ./geometry { Point, Segment, Vector }
 import ./ground { Ground }
 import ./itinerary { are_between, joins }
 import ./length { nm_of }
@@ -57,6 +57,22 @@ pub spec fn is_least(nm: Int, stops: [Point], streets: [Street], barriers: [Segm
       nm <= legs.sum(leg => nm_of(leg) + leg.size)
     }
   }
+}
+
+// If no line were taut, `is_least` would say nothing. This one turns north round the inside of an
+// L.
+pub proof fn a_line_can_be_taut() {
+  spec streets = [
+    Street { name: "Along", west: 0, south: 0, east: 1000, north: 100 },
+    Street { name: "Up", west: 900, south: 0, east: 1000, north: 1000 },
+  ]
+  spec bend = Point { x: 930, y: 70 }
+  spec barrier = Segment { from: Point { x: 0, y: 40 }, to: Point { x: 1000, y: 0 } }
+  claim is_taut([Point { x: 30, y: 70 }, bend, Point { x: 930, y: 970 }], streets, [barrier])
+
+  prove is_corner(Corner { at: bend, outward: Vector { x: 1, y: -1 } }, streets, [barrier])
+  prove has_room(Segment { from: Point { x: 30, y: 70 }, to: bend }, streets, [barrier])
+  prove has_room(Segment { from: bend, to: Point { x: 930, y: 970 } }, streets, [barrier])
 }
 
 // The rest says the same in terms of a Ground, which is what the search works with.
