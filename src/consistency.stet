@@ -83,10 +83,4 @@ pub proof fn kept_by_recording(before: State, after: State, key: EntryKey, score
         }
 
   claim is_consistent(after)
-
-  prove every other: EntryKey { measurement_is_true(after, other) }
-  prove every other: EntryKey { is_ranked(after, other) } by { prove is_ranked(before, other) }
-  prove every player: Text, town_id: Text { standing_is_earned(after, player, town_id) } by {
-    prove standing_is_earned(before, player, town_id)
-  }
 }

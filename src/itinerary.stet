@@ -100,6 +100,8 @@ pub proof fn has_every_landmark(line: [Point], town: Town, course: Course) {
 
   (route, stops) = (course.route, stops_of(town, course))
   has_every_stop(line, stops)
+
+  // Each landmark is a stop, or is where the route ends.
   no_landmark_is_left_out(town, route, route.size - 1)
   prove every landmark in town.landmarks { stops.has(landmark.at) } by {
     prove landmark.at == town.finish or route[..route.size - 1].has(landmark.at)

@@ -81,15 +81,12 @@ proof fn sum_is_shorter(ux: Int, uy: Int, vx: Int, vy: Int, u: Int, v: Int, sum:
 
   (dot, cross) = (ux * vx + uy * vy, ux * vy - uy * vx)
   cauchy_schwarz(dot, cross, ux * ux + uy * uy, vx * vx + vy * vy, u, v)
-  prove sum * sum < (u + v) * (u + v)
 }
 
 proof fn cauchy_schwarz(dot: Int, cross: Int, u_squared: Int, v_squared: Int, u: Int, v: Int) {
   require u > 0 and v > 0 and 0 <= u_squared < u * u and 0 <= v_squared < v * v
   require dot * dot + cross * cross == u_squared * v_squared
   claim dot <= u * v
-
-  prove u_squared * v_squared <= (u * u) * (v * v)
 }
 
 pub proof fn is_same_backward(line: [Point]) {
@@ -99,7 +96,6 @@ pub proof fn is_same_backward(line: [Point]) {
     (rest, last) = (line[..line.size - 1], line[line.size - 1])
     is_same_backward(rest)
     adds_up([last, rest[rest.size - 1]], rest.reversed())
-    prove line.reversed() == [last, rest[rest.size - 1]] + rest.reversed()[1..]
   }
 }
 

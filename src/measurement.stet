@@ -104,11 +104,12 @@ fn runners_line(network: Network, town: Town, course: Course) -> Tape {
   var line: List<Point> = [town.start]
   for i, leg in course.legs(town) {
     invariant line.size >= 1 and line[0] == town.start and line[line.size - 1] == stops[i]
+
+    // So far, the line has passed each stop in order, by the shortest way.
     invariant passes(line, stops[..i + 1])
     invariant is_least_on(network.ground, nm_of(line), stops[..i + 1])
 
     (from, to) = (leg[0], leg[leg.size - 1])
-    prove stops[..i + 2] == stops[..i + 1] + [to]
     proof tautness.one_more_leg(network.ground, nm_of(line), stops[..i + 1], to, 0)
     if from == to { continue }
     way = network.shortest_line(from, to) else panic("the leg itself is a way through")

@@ -71,11 +71,6 @@ pub fn Network.spot(self, at: Point) -> Spot {
 
   var links = List<Link>()
   for i, corner in @corners {
-    invariant are_true(links, at, @corners)
-    invariant every k in 0..i {
-      if is_in_sight(@ground, @corners[k], at) { leads_to(links, k) }
-    }
-
     is_useful = corner.at != at and corner.can_bend_toward(at)
     if is_useful and @district.lets_pass(Segment { from: at, to: corner.at }) {
       links.push(Link { corner: i, nm: length.between(at, corner.at) })
@@ -107,7 +102,7 @@ pub fn Network.search_from(self, origin: Spot) -> Search {
   claim result.origin == origin.at and @has_finished(result)
 
   var arrivals = List<Arrival?>.filled(@corners.size, none), nearest = Heap<(Int, Size)>()
-  for done, link in origin.links {
+  for link in origin.links {
     invariant arrivals.size == @corners.size and every i in 0..@corners.size {
       if arrivals[i] is some(first) {
         first.via is none
@@ -115,8 +110,6 @@ pub fn Network.search_from(self, origin: Spot) -> Search {
           and nearest.items().has((first.nm, i))
       }
     }
-
-    invariant are_followed(origin.links[..done], 0, arrivals)
 
     arrivals[link.corner] = Arrival { nm: link.nm, via: none }
     nearest.push((link.nm, link.corner), (a, b) => a < b)
@@ -172,10 +165,6 @@ fn Network.arrival(self, search: Search, goal: Spot) -> Arrival? {
 
   var best: Arrival? = none
   for done, link in goal.links {
-    invariant if best is some(found) {
-      is_earned(found, goal.at, search.origin, @corners, search.arrivals)
-    }
-
     invariant every tried in goal.links[..done] {
       if search.arrivals[tried.corner] is some(last) {
         best is some(found) and found.nm <= last.nm + tried.nm
@@ -215,7 +204,6 @@ pub fn Network.line_to(self, search: Search, goal: Spot) -> List<Point>? {
   }
 
   line.push(search.origin)
-  prove nm_of(line) <= whole_nm
   proof length.is_same_backward(line)
   line.reversed()
 }

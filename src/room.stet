@@ -195,6 +195,8 @@ proof fn passes_barrier(stretch: Segment, barrier: Segment) {
 
   if not Obstacle.barrier(barrier).lets_pass(stretch) {
     (along, across) = (stretch.normal(), barrier.normal())
+
+    // The test failed along each of its axes.
     prove are_level(1, 0, stretch, barrier) and are_level(0, 1, stretch, barrier)
     prove stretch.from == stretch.to or are_level(along.x, along.y, stretch, barrier)
     if barrier.from == barrier.to {
@@ -296,6 +298,8 @@ proof fn end_is_level(
   (b0, b1) = (barrier.from.x * x + barrier.from.y * y, barrier.to.x * x + barrier.to.y * y)
   dx = x_at(stretch, at.part, whole) - x_at(barrier, on.part, whole)
   dy = y_at(stretch, at.part, whole) - y_at(barrier, on.part, whole)
+
+  // The two places are near each other along the axis too.
   is_small_along(x, y, dx, dy, whole)
   prove dx * x + dy * y
     == (a0 * (whole - at.part) + a1 * at.part) - (b0 * (whole - on.part) + b1 * on.part)

@@ -70,9 +70,6 @@ pub fn Tape.turns(self) -> Int {
 
   var turns = 0
   for i in 1..@sections.size {
-    invariant turns == range_list(1, min(i, @sections.size))
-      .count(k => not head_the_same_way(@sections[k - 1], @sections[k]))
-
     (before, after) = (@sections[i - 1], @sections[i])
     (a, b) = (before.from.toward(before.to), after.from.toward(after.to))
     goes_straight_on = a.x * b.y == a.y * b.x and a.x * b.x + a.y * b.y > 0

@@ -70,6 +70,7 @@ pub proof fn a_line_can_be_taut() {
   spec barrier = Segment { from: Point { x: 0, y: 40 }, to: Point { x: 1000, y: 0 } }
   claim is_taut([Point { x: 30, y: 70 }, bend, Point { x: 930, y: 970 }], streets, [barrier])
 
+  // It bends round the curb, and both stretches have room.
   prove is_corner(Corner { at: bend, outward: Vector { x: 1, y: -1 } }, streets, [barrier])
   prove has_room(Segment { from: Point { x: 30, y: 70 }, to: bend }, streets, [barrier])
   prove has_room(Segment { from: bend, to: Point { x: 930, y: 970 } }, streets, [barrier])
@@ -119,15 +120,6 @@ pub proof fn one_more_leg(ground: Ground, nm: Int, stops: [Point], next: Point, 
   require stops.size >= 1 and is_least_on(ground, nm, stops)
   require leg_nm == 0 or is_least_leg(ground, leg_nm, stops[stops.size - 1], next)
   claim is_least_on(ground, nm + leg_nm, stops + [next])
-
-  prove every legs: List<List<Point>> {
-    if are_between(legs, stops + [next]) and (every leg in legs { is_taut_on(ground, leg) }) {
-      nm + leg_nm <= legs.sum(leg => nm_of(leg) + leg.size)
-    }
-  } by {
-    prove are_between(legs[..legs.size - 1], stops)
-    prove nm <= legs[..legs.size - 1].sum(leg => nm_of(leg) + leg.size)
-  }
 }
 
 spec fn is_least_leg(ground: Ground, nm: Int, from: Point, to: Point) -> Bool {
@@ -157,6 +149,8 @@ pub proof fn holds_in_town(
     } by {
       room.room_is_clear(ground, streets, barriers, Segment { from: leg[i - 1], to: leg[i] })
       open_either_way(ground, leg[i - 1], leg[i])
+
+      // There's room at the stretch's end, so a corner there isn't left out.
       room.room_at_end(Segment { from: leg[i - 1], to: leg[i] }, streets, barriers)
       room.room_is_clear(ground, streets, barriers, Segment { from: leg[i], to: leg[i] })
     }

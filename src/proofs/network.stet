@@ -90,10 +90,7 @@ proof fn keeps_up(network: Network, search: Search, line: [Point], i: Int, corne
   if i > 1 {
     earlier = corner_at(network, line, i - 1)
     keeps_up(network, search, line, i - 1, earlier)
-    prove is_linkable(network.ground, network.corners[earlier], network.corners[corner])
     prove leads_to(network.links[earlier], corner)
-  } else {
-    prove is_in_sight(network.ground, network.corners[corner], search.origin)
   }
 }
 
@@ -123,7 +120,6 @@ proof fn ends_by_a_link(network: Network, search: Search, goal: Spot, line: [Poi
   if line.size > 2 {
     last = corner_at(network, line, line.size - 2)
     keeps_up(network, search, line, line.size - 2, last)
-    prove is_in_sight(network.ground, network.corners[last], goal.at)
     prove leads_to(goal.links, last)
   }
 }
