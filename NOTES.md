@@ -14,15 +14,20 @@ SPEC.md is a short brief. These are the choices that its owner is likeliest to w
   for the seven midnights after it's posted.
 - **What shape is a street?** Streets and plazas are rectangles that run north-south and east-west.
   Barriers, routes and runners go at any angle.
+- **Which streets does a shortcut name?** The one at the middle of each straight stretch, or the
+  first that the town lists if several are there. So a long stretch may name a street that it only
+  crosses, and leave out one that it runs along.
 
 ## What must always hold
 1. A course that's shorter than the target never qualifies, however close it comes.
-2. The measured line never crosses a barrier or leaves the street.
+2. The measured line never crosses a barrier or leaves the street. It's unbroken, and goes from the
+   start to the finish by the landmarks in order.
 3. The reported sections, in whole centimeters, add up exactly to the reported total.
 4. No runner can find a shorter way past the landmarks than the measured line.
 5. I get one measurement a night in a town, never two, and a course that was accepted is measured.
 6. Nobody else can see or change my course.
 7. A town never changes once it's posted.
+8. My measurement is of my course in that town, and my standing is my best qualifying course there.
 
 ## Other rules
 - Anyone may join, and nothing stops one person from having several accounts and so more
