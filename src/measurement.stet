@@ -10,7 +10,7 @@ import ./legality { is_legal }
 import ./length { nm_of, nm_per_cm }
 import ./ranking
 import ./shortcuts { Shortcut }
-import ./tape { nm_along, Tape, turns_along }
+import ./tape { are_right_to_a_cm, nm_along, Tape, turns_along }
 import ./taut
 import ./tautness { is_least, is_least_on }
 import ./town { Street, Town }
@@ -37,6 +37,7 @@ pub spec fn Measurement.is_of(self, town: Town, course: Course) -> Bool {
   // A course qualifies if its line is long enough, and never if it's short by even a nanometer.
   reads_true = @qualifies == (nm >= town.target_cm * 10_000_000)
     and @line.total_cm == nm / 10_000_000
+    and are_right_to_a_cm(sections)
     and @over_cm == @line.total_cm - town.target_cm
     and @turns == turns_along(sections)
 
@@ -97,6 +98,7 @@ pub fn Survey.new(take town: Town, take course: Course) -> Survey {
 fn runners_line(network: Network, town: Town, course: Course) -> Tape {
   proved require tours(course.route, town)
   claim result.total_cm == nm_along(result.sections) / 10_000_000
+  claim are_right_to_a_cm(result.sections)
   claim runs_course(result.sections, town, course)
   claim is_least_on(network.ground, nm_along(result.sections), stops_of(town, course))
 

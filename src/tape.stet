@@ -18,6 +18,12 @@ pub spec fn nm_along(sections: [Section]) -> Int {
   sections.sum(section => length.true_nm(section.from, section.to))
 }
 
+pub spec fn are_right_to_a_cm(sections: [Section]) -> Bool {
+  every section in sections {
+    (section.cm * 10_000_000 - length.true_nm(section.from, section.to)).abs() < 10_000_000
+  }
+}
+
 // One tape runs along the whole line, and is read at each point, rounding down. A section is the
 // difference between two readings. Rounding each by itself would lose up to a centimeter every
 // time.
@@ -31,9 +37,7 @@ pub fn Tape.along(line: [Point]) -> Tape {
   // The total is the sections' length, rounded down, and each is right to within a centimeter.
   claim result.total_cm == nm_along(result.sections) / 10_000_000
   claim nm_along(result.sections) == length.nm_of(line)
-  claim every section in result.sections {
-    (section.cm * 10_000_000 - length.true_nm(section.from, section.to)).abs() < 10_000_000
-  }
+  claim are_right_to_a_cm(result.sections)
 
   var sections = List<Section>(), nm = 0, total_cm = 0
   for i in 1..line.size {
