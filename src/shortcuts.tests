@@ -25,6 +25,19 @@ test "a shortcut begins where it leaves the route" {
   expect shortcut.streets == ["High Road", "Mid Lane", "Low Road"] and shortcut.saves_cm == 845
 }
 
+test "a shortcut names the streets that it runs along, and not one that it crosses" {
+  lanes_first = Town { ..ladder(), streets: ladder().streets.reversed() }
+  expect shortcuts_in(lanes_first, high_route()).map(it => it.streets) == [["Low Road"]]
+
+  low_roads = [
+    Street { name: "Low East", west: 4000, south: 0, east: 21_000, north: 1000 },
+    Street { name: "Low West", west: 0, south: 0, east: 4000, north: 1000 },
+  ]
+
+  in_two = Town { ..ladder(), streets: ladder().streets[1..] + low_roads }
+  expect shortcuts_in(in_two, high_route()).map(it => it.streets) == [["Low West", "Low East"]]
+}
+
 test "two detours are two shortcuts, though the runners never touch the route in between" {
   lane = Street { name: "Back Lane", west: 14_000, south: 0, east: 15_000, north: 6000 }
   town = Town { ..ladder(), streets: ladder().streets + [lane] }
