@@ -5,7 +5,7 @@
 // cases common: gaps that a runner just fits, corners in a row, and barriers that touch.
 import random
 import ./geometry { Point, Segment }
-import ./town { Street }
+import ./town { Name, Street }
 
 const step = 30
 const steps = 14  // The lattice is this many steps wide and tall.
@@ -176,4 +176,46 @@ pub fn World.random_walk(self, edit rng: random.Rng) -> List<Point>? {
   }
 
   walk
+}
+
+// A point in each of the lattice's squares that the line goes through, in order.
+fn footprints(line: [Point]) -> List<(F64, F64)> {
+  var prints = List<(F64, F64)>()
+  for i in 1..line.size {
+    (from, x, y) = (line[i - 1], line[i].x - line[i - 1].x, line[i].y - line[i - 1].y)
+    paces = max(x.abs() / step, 1) * max(y.abs() / step, 1)
+    for pace in 0..paces {
+      part = (F64(pace) + 0.5) / F64(paces)
+      prints.push((F64(from.x) + F64(x) * part, F64(from.y) + F64(y) * part))
+    }
+  }
+
+  prints
+}
+
+// Whether the line can be run on just these streets, one after another.
+fn World.can_be_run_on(self, names: [Name], line: [Point]) -> Bool {
+  var current = 0
+  for (x, y) in footprints(line) {
+    loop {
+      name = names.get(current) else return false
+      street = @streets.first_where(it => it.name == name) else return false
+      if F64(street.west) <= x <= F64(street.east) and F64(street.south) <= y <= F64(street.north) {
+        break
+      }
+
+      current += 1
+    }
+  }
+
+  true
+}
+
+// Whether a runner of the line needs each of these streets in turn, and no other.
+pub fn World.are_directions(self, names: [Name], line: [Point]) -> Bool {
+  for i in 0..names.size {
+    if @can_be_run_on(names[..i] + names[i + 1..], line) { return false }
+  }
+
+  @can_be_run_on(names, line)
 }

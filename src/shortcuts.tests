@@ -111,20 +111,6 @@ fn account_for(shortcuts: [Shortcut], leg: [Point], distances: Distances) -> Boo
   false
 }
 
-// The first street that the town lists at the middle of each stretch, without repeats in a row.
-fn names_along(line: [Point], streets: [Street]) -> List<Text> {
-  var names = List<Text>()
-  for i in 1..line.size {
-    (x, y) = (line[i - 1].x + line[i].x, line[i - 1].y + line[i].y)
-    street = streets.first_where(
-      it => 2 * it.west <= x < 2 * it.east and 2 * it.south <= y < 2 * it.north
-    ) else panic("it's off the street")
-    if names.last() != some(street.name) { names.push(street.name) }
-  }
-
-  names
-}
-
 // Returns the number of shortcuts.
 fn compare_with_model(world: model.World, route: [Point]) -> Int {
   (town, fences) = (Town { ..ladder(), streets: world.streets }, world.fences())
@@ -134,7 +120,7 @@ fn compare_with_model(world: model.World, route: [Point]) -> Int {
   expect account_for(shortcuts, leg, distances)
   for Shortcut { line, streets, .. } in shortcuts {
     expect cm_wasted(line, distances).abs() < 0.000_01
-    expect streets == names_along(line, world.streets)
+    expect world.are_directions(streets, line)
     for i in 1..line.size {
       expect world.allows(fences, Segment { from: line[i - 1], to: line[i] })
     }
