@@ -14,9 +14,6 @@ SPEC.md is a short brief. These are the choices that its owner is likeliest to w
   for the seven midnights after it's posted.
 - **What shape is a street?** Streets and plazas are rectangles that run north-south and east-west.
   Barriers, routes and runners go at any angle.
-- **Which streets does a shortcut name?** The one at the middle of each straight stretch, or the
-  first that the town lists if several are there. So a long stretch may name a street that it only
-  crosses, and leave out one that it runs along.
 
 ## What must always hold
 1. A course that's shorter than the target never qualifies, however close it comes.
@@ -56,6 +53,8 @@ SPEC.md is a short brief. These are the choices that its owner is likeliest to w
 - Two detours are two shortcuts if the runners pass close to the route in between. Each is then
   measured by itself, from the route and back to it, so their savings may add up to less than the
   whole difference.
+- A shortcut names the fewest streets that it can be run on, in order. Where two would carry it
+  equally far, it names the first that the town lists.
 - A turn is any change in the measured line's direction, however slight.
 - A later course never replaces a player's better one. Courses that tie in everything, even the
   millisecond of entry, share a rank.

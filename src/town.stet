@@ -37,14 +37,48 @@ pub data Town {
 
 pub Town is Json
 
-// Names the street at the middle of each stretch of a legal line, leaving out repeats in a row.
+// How far along a line a runner is: the stretches that they've finished, and the steps into the
+// next. A stretch has so many steps that it meets the edge of any street after a whole number.
+type Progress = (Int, Int)
+
+// The first and last steps from `from` to `to` that are between `low` and `high`.
+fn steps_between(low: Int, high: Int, from: Int, to: Int, steps: Int) -> (Int, Int)? {
+  if from == to {
+    return if low <= from <= high { (0, steps) } else { none }
+  }
+
+  steps_per_cm = steps / (to - from)
+  (a, b) = ((low - from) * steps_per_cm, (high - from) * steps_per_cm)
+  (min(a, b), max(a, b))
+}
+
+// How far a runner can go on along the line without leaving this street.
+fn Street.carries_to(self, line: [Point], start: Progress) -> Progress {
+  var at = start
+  for i in start.0..line.size - 1 {
+    (from, to) = (line[i], line[i + 1])
+    steps = max((to.x - from.x).abs(), 1) * max((to.y - from.y).abs(), 1)
+    (first_x, last_x) = steps_between(@west, @east, from.x, to.x, steps) else break
+    (first_y, last_y) = steps_between(@south, @north, from.y, to.y, steps) else break
+    (first, last) = (max(first_x, first_y), min(last_x, last_y))
+    if not (first <= at.1 <= last) { break }
+    if last < steps { return (i, last) }
+    at = (i + 1, 0)
+  }
+
+  at
+}
+
+// Names the fewest streets that a legal line can be run on, in order. So it leaves out any that the
+// line only crosses.
 pub fn Town.streets_along(self, line: [Point]) -> List<Name> {
-  var names = List<Name>()
-  for i in 1..line.size {
-    (x, y) = ((line[i - 1].x + line[i].x) / 2, (line[i - 1].y + line[i].y) / 2)
-    street =
-      @streets.first_where(each => each.covers(x, y)) else panic("a legal line is on the street")
+  var names = List<Name>(), at: Progress = (0, 0)
+  while at.0 < line.size - 1 {
+    street = @streets.max_by(each => each.carries_to(line, at)) else panic("a town has a street")
+    next = street.carries_to(line, at)
+    if next == at { panic("a legal line is on the street") }
     names.push(street.name)
+    at = next
   }
 
   names.dedup()
