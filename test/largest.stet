@@ -2,7 +2,9 @@
 // server only measures at midnight, so this then calls its measuring code directly.
 import exec
 import json { Json }
+import math { tau }
 import settings
+import tasks
 import web
 import /src/course { Course }
 import /src/geometry { Point, Segment }
@@ -64,6 +66,32 @@ fn largest_course() -> Course {
   Course { route: largest_route(), barriers }
 }
 
+// A point on a circle round the middle of one crossing of the widest streets.
+fn on_circle(turns: F64, radius: F64) -> Point {
+  (x, y) = (511_000.0 + radius * (turns * tau).cos(), 511_000.0 + radius * (turns * tau).sin())
+  Point { x: x.to_int_clamped(0, 1_000_000), y: y.to_int_clamped(0, 1_000_000) }
+}
+
+// Pulled taut, 66 laps of a ring of barriers have over 5,000 points. Players share the night's
+// work, so that mustn't cost much more than the same course without its laps.
+fn check_laps_are_cheap() {
+  laps = List.filled_by(200, i => on_circle(F64(i % 3) / 3.0, 14_700.0))
+  barriers = List.filled_by(40, i => {
+    Segment { from: on_circle(F64(i) / 40.0, 7000.0), to: on_circle((F64(i) + 0.5) / 40.0, 7000.0) }
+  })
+
+  town = Town { ..largest_town(spacing - 1), start: laps[0], finish: laps[199], landmarks: [] }
+  began = Clock.monotonic()
+  direct = measurement.measure(town, Course { route: [town.start, town.finish], barriers })
+  limits = tasks.Limits { cpu: :total((Clock.monotonic() - began) * 4) }
+  lapped = tasks.isolated(limits: limits, () => measurement.measure(town, Course {
+    route: laps,
+    barriers,
+  }))
+
+  if lapped.line != direct.line { panic("the laps weren't skipped") }
+}
+
 // Starts the server, and waits until it says that it's ready.
 fn start() -> exec.Child {
   program = settings.program("PROGRAM") else panic("PROGRAM isn't set")
@@ -83,6 +111,8 @@ fn start() -> exec.Child {
 }
 
 fn main() {
+  check_laps_are_cheap()
+
   url = settings.url("URL") else panic("URL isn't set")
   var api = web.Client { site: web.site(url), timeout: 2m }, server = start()
   login = Login { name: "measurer", password: "a long password" }
