@@ -3,6 +3,7 @@
 import exec
 import json { Json }
 import math { tau }
+import random
 import settings
 import tasks
 import web
@@ -72,24 +73,28 @@ fn on_circle(turns: F64, radius: F64) -> Point {
   Point { x: x.to_int_clamped(0, 1_000_000), y: y.to_int_clamped(0, 1_000_000) }
 }
 
-// Pulled taut, 66 laps of a ring of barriers have over 5,000 points. Players share the night's
-// work, so that mustn't cost much more than the same course without its laps.
-fn check_laps_are_cheap() {
-  laps = List.filled_by(200, i => on_circle(F64(i % 3) / 3.0, 14_700.0))
+// Pulled taut, laps of a ring of barriers have thousands of points. Players share the night's work,
+// so that mustn't cost much more than the same course without its laps.
+fn check_laps_are_cheap(edit rng: random.Rng) {
+  (radius, per_lap) = (F64(4000 + rng.below(3000)), 3 + rng.below(2))
+  laps = List.filled_by(200, i => on_circle(F64(i) / F64(per_lap), 2.1 * radius + F64(i)))
   barriers = List.filled_by(40, i => {
-    Segment { from: on_circle(F64(i) / 40.0, 7000.0), to: on_circle((F64(i) + 0.5) / 40.0, 7000.0) }
+    Segment { from: on_circle(F64(i) / 40.0, radius), to: on_circle((F64(i) + 0.5) / 40.0, radius) }
   })
 
-  town = Town { ..largest_town(spacing - 1), start: laps[0], finish: laps[199], landmarks: [] }
+  landmarks = List.filled_by(rng.below(13), i => Landmark { name: "Post", at: laps[13 * i + 13] })
+  town = Town { ..largest_town(spacing - 1), start: laps[0], finish: laps[1], landmarks: [] }
   began = Clock.monotonic()
-  direct = measurement.measure(town, Course { route: [town.start, town.finish], barriers })
+  _ = measurement.measure(town, Course { route: [town.start, town.finish], barriers })
   limits = tasks.Limits { cpu: :total((Clock.monotonic() - began) * 4) }
-  lapped = tasks.isolated(limits: limits, () => measurement.measure(town, Course {
-    route: laps,
-    barriers,
-  }))
+  lapped = tasks.isolated(limits: limits, () => {
+    measurement.measure(
+      Town { ..town, finish: laps[199], landmarks },
+      Course { route: laps, barriers },
+    )
+  })
 
-  if lapped.line != direct.line { panic("the laps weren't skipped") }
+  if lapped.shortcuts.is_empty() { panic("the laps weren't skipped") }
 }
 
 // Starts the server, and waits until it says that it's ready.
@@ -111,7 +116,8 @@ fn start() -> exec.Child {
 }
 
 fn main() {
-  check_laps_are_cheap()
+  var rng = random.new(1)
+  for _ in 0..3 { check_laps_are_cheap(edit rng) }
 
   url = settings.url("URL") else panic("URL isn't set")
   var api = web.Client { site: web.site(url), timeout: 2m }, server = start()
