@@ -60,6 +60,31 @@ test "two detours are two shortcuts, though the runners never touch the route in
   expect shortcuts.map(shortcut => shortcut.saves_cm) == [7301, 7300]
 }
 
+test "the street that runners take is reported, though the route's detours are a block from it" {
+  streets = ladder().streets + [
+    Street { name: "West Hill", west: 0, south: 6000, east: 1000, north: 30_000 },
+    Street { name: "Down Hill", west: 8000, south: 6000, east: 9000, north: 30_000 },
+    Street { name: "Up Hill", west: 12_000, south: 6000, east: 13_000, north: 30_000 },
+    Street { name: "East Hill", west: 20_000, south: 6000, east: 21_000, north: 30_000 },
+    Street { name: "Ridge", west: 0, south: 29_000, east: 21_000, north: 30_000 },
+  ]
+
+  route = [
+    at(500, 500),
+    at(500, 29_500),
+    at(8500, 29_500),
+    at(8500, 5500),
+    at(12_500, 5500),
+    at(12_500, 29_500),
+    at(20_500, 29_500),
+    at(20_500, 500),
+  ]
+
+  // The taut route is 120,406.04 cm long.
+  expect shortcuts_in(Town { ..ladder(), streets }, route)
+    == [Shortcut { saves_cm: 100_406, streets: ["Low Road"], line: [route[0], route[7]] }]
+}
+
 test "another way that's just as long isn't a shortcut" {
   barrier = Segment { from: at(10_500, 300), to: at(10_500, 700) }
   route = [at(500, 500), at(10_500, each(100, 900)), at(20_500, 500)]
