@@ -145,6 +145,17 @@ pub fn distance(a: Point, b: Point) -> F64 {
   F64((a.x - b.x) * (a.x - b.x) + (a.y - b.y) * (a.y - b.y)).sqrt()
 }
 
+// The angle through which the line goes round a point that it doesn't touch.
+pub fn angle_round(center: Point, line: [Point]) -> F64 {
+  var angle = 0.0
+  for i in 1..line.size {
+    (a, b) = (center.toward(line[i - 1]), center.toward(line[i]))
+    angle += F64(a.x * b.y - a.y * b.x).atan2(F64(a.x * b.x + a.y * b.y))
+  }
+
+  angle
+}
+
 // The length in centimeters of the shortest way from `from` to each free point that can be reached,
 // for a runner who may turn at any point of the lattice.
 pub fn World.distances_from(self, from: Point) -> Map<Point, F64> {

@@ -1,6 +1,9 @@
+import math { pi }
 import random
+import ./course { Course }
 import ./geometry { Segment }
 import ./ground { Ground }
+import ./measurement
 import ./model
 import ./samples { across_low_road, at, high_route, ladder }
 import ./taut
@@ -136,6 +139,27 @@ fn account_for(shortcuts: [Shortcut], leg: [Point], distances: Distances) -> Boo
   false
 }
 
+// Whether the shortcut's ends can be seen from the ends of some part of the runners' line, and the
+// two go the same way round every block and barrier.
+fn is_taken(shortcut: [Point], runners: [Point], world: model.World) -> Bool {
+  fences = world.fences()
+  for i, from in runners {
+    if not world.allows(fences, Segment { from, to: shortcut[0] }) { continue }
+    for j in i..runners.size {
+      (part, by_shortcut) = (runners[i..j + 1], [from] + shortcut + [runners[j]])
+      is_same_way = fences.all(fence => {
+        (model.angle_round(fence.from, by_shortcut) - model.angle_round(fence.from, part)).abs()
+          < pi
+      })
+
+      back = Segment { from: shortcut[shortcut.size - 1], to: runners[j] }
+      if is_same_way and world.allows(fences, back) { return true }
+    }
+  }
+
+  false
+}
+
 // Returns the number of shortcuts.
 fn compare_with_model(world: model.World, route: [Point]) -> Int {
   (town, fences) = (Town { ..ladder(), streets: world.streets }, world.fences())
@@ -160,10 +184,10 @@ fn compare_with_model(world: model.World, route: [Point]) -> Int {
 }
 
 // A route that goes out of its way to a few random points.
-fn random_tour(edit rng: random.Rng, world: model.World) -> List<Point>? {
+fn random_tour(edit rng: random.Rng, world: model.World, most_stops: Int = 4) -> List<Point>? {
   (network, free) = (Network(Ground(world.streets, world.barriers)), world.free_points())
   var tour: List<Point> = [try rng.choice(free)]
-  for _ in 0..2 + rng.below(3) {
+  for _ in 0..2 + rng.below(most_stops - 1) {
     tour.extend(network.shortest_line(tour[tour.size - 1], try rng.choice(free)) else continue)
   }
 
@@ -175,6 +199,20 @@ test "each shortcut has the model's ends, saving and streets, and none is left o
   var rng = random.new(seed)
   world = if seed % 4 == 0 { model.random_world(edit rng) } else { model.random_grid(edit rng) }
   _ = compare_with_model(world, random_tour(edit rng, world) else return)
+}
+
+test "each shortcut in a measurement is one that its runners take" (seed: u32) {
+  set_time_limit(120s)
+  var rng = random.new(seed)
+  for _ in 0..20 {
+    world = model.random_grid(edit rng)
+    route = random_tour(edit rng, world, most_stops: 12) else continue
+    (start, finish) = (route[0], route[route.size - 1])
+    town = Town { ..ladder(), streets: world.streets, start, finish }
+    measured = measurement.measure(town, Course { route, barriers: world.barriers })
+    runners = [start] + measured.line.sections.map(section => section.to)
+    for shortcut in measured.shortcuts { expect is_taken(shortcut.line, runners, world) }
+  }
 }
 
 test "two shortcuts on one leg, which few seeds give, are both as the model has them" {

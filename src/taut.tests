@@ -22,17 +22,6 @@ test "a lap of a block stays a lap" {
     == [at(500, 500), at(970, 5030), at(10_030, 5030), at(10_030, 970), at(500, 500)]
 }
 
-// The angle through which the line goes round a point that it doesn't touch.
-fn angle_round(center: Point, line: [Point]) -> F64 {
-  var angle = 0.0
-  for i in 1..line.size {
-    (a, b) = (center.toward(line[i - 1]), center.toward(line[i]))
-    angle += F64(a.x * b.y - a.y * b.x).atan2(F64(a.x * b.x + a.y * b.y))
-  }
-
-  angle
-}
-
 test "a taut route is legal, goes round the same things, and has no slack" (seed: u32) {
   set_time_limit(120s)
   var rng = random.new(seed)
@@ -46,7 +35,7 @@ test "a taut route is legal, goes round the same things, and has no slack" (seed
   }
 
   for fence in fences {
-    expect (angle_round(fence.from, string) - angle_round(fence.from, route)).abs() < pi
+    expect (model.angle_round(fence.from, string) - model.angle_round(fence.from, route)).abs() < pi
   }
 
   // There's one shortest string for each way round, so it can't matter which end is pulled first.
