@@ -47,12 +47,12 @@ SPEC.md is a short brief. These are the choices that its owner is likeliest to w
   So the standings may still move just after a town closes.
 - Each section's length is rounded down to a nanometer, and the running total down to a centimeter.
   So a line that meets the target by only a few nanometers may be called short.
-- A shortcut is a part of the taut route, between two landmarks or ends, that runners can beat by
-  over 0.01 mm. Its saving is rounded to the nearest centimeter, so it may be 0. Closing one may
-  reveal the next best way on another night.
-- Two detours are two shortcuts if the runners pass close to the route in between. Each is then
-  measured by itself, from the route and back to it, so their savings may add up to less than the
-  whole difference.
+- A shortcut is a part of the runners' line, between two landmarks or ends, that beats the taut
+  route by over 0.01 mm. Its saving is rounded to the nearest centimeter, so it may be 0.
+- Two detours are two shortcuts if the runners go past a corner of the route in between: on their
+  own street, with nothing in the way, and near enough that going by it would cost less than either
+  saves. Each is then measured by itself, from the route and back to it, so their savings may add
+  up to less than the whole difference.
 - A shortcut names the fewest streets that it can be run on, in order. Where two would carry it
   equally far, it names the first that the town lists.
 - A turn is any change in the measured line's direction, however slight.

@@ -216,7 +216,13 @@ test "each shortcut in a measurement is one that its runners take" (seed: u32) {
 }
 
 test "two shortcuts on one leg, which few seeds give, are both as the model has them" {
-  var rng = random.new(u32(each(108, 133, 202, 289, 318, 452, 461, 659)))
+  var rng = random.new(u32(each(133, 202, 289, 318, 693, 894, 923, 1011)))
   world = model.random_grid(edit rng)
   expect compare_with_model(world, random_tour(edit rng, world) else panic("there's room")) == 2
+}
+
+test "two detours are one shortcut if the runners never go past the route in between" {
+  var rng = random.new(u32(each(108, 452, 461, 659)))
+  world = model.random_grid(edit rng)
+  expect compare_with_model(world, random_tour(edit rng, world) else panic("there's room")) == 1
 }

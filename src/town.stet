@@ -16,6 +16,9 @@ pub data Street {
 // Whether it has the square centimeter with this southwest corner.
 pub fn Street.covers(self, x: Int, y: Int) -> Bool { @west <= x < @east and @south <= y < @north }
 
+// Whether the point is in the street, or on its edge.
+pub fn Street.has(self, at: Point) -> Bool { @west <= at.x <= @east and @south <= at.y <= @north }
+
 pub data Landmark { name: Name, at: Point }
 
 pub const most_barriers = 40
