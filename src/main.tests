@@ -107,6 +107,20 @@ test "a later course replaces tonight's, and only its player sees it" with scena
   })
 }
 
+test "a course that's sent again and again is stored once" with scenarios {
+  with_server(() => {
+    (town, ann) = (post_town(ladder()), sign_up("ann"))
+    _ = ann.put("{town}/course", course_closing([]))
+    rows = stored_rows().size
+    for i in 0..20 {
+      retrying = ann.with_header("idempotency-key", "attempt-number-{i}")
+      expect retrying.put("{town}/course", course_closing([])).status() == 200
+    }
+
+    expect stored_rows().size == rows
+  })
+}
+
 test "a course with a fault is refused, and tonight's stands" with scenarios {
   with_server(() => {
     (town, ann) = (post_town(ladder_with_sights()), sign_up("ann"))
