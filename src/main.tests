@@ -121,6 +121,32 @@ test "a course that's sent again and again is stored once" with scenarios {
   })
 }
 
+type Step = enter(Coordinate) | enter_nothing | look | log_in_and_out | post_a_town
+type Steps = List<Step> where it.size <= 8
+
+test "once a player has entered, nothing that they do that day takes more rows" (steps: Steps)
+    with scenarios {
+  set_time_limit(5m)
+  with_server(() => {
+    (town, player) = (post_town(ladder()), sign_up("ann"))
+    _ = player.put("{town}/course", course_closing([]))
+    rows = stored_rows().size
+    for i, step in steps {
+      key = "attempt-number-{i}"
+      ann = player.with_header("idempotency-key", key)
+      _ = match step {
+        :enter(x) => ann.put("{town}/course", course_closing([x]))
+        :enter_nothing => ann.put("{town}/course", "")
+        :look => ann.get("{town}/courses")
+        :log_in_and_out => log_in("ann").with_header("idempotency-key", key).post("/logout", "")
+        :post_a_town => ann.post("/towns", json.encode(ladder()))
+      }
+    }
+
+    expect stored_rows().size == rows
+  })
+}
+
 test "a course with a fault is refused, and tonight's stands" with scenarios {
   with_server(() => {
     (town, ann) = (post_town(ladder_with_sights()), sign_up("ann"))
