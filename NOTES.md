@@ -43,6 +43,8 @@ SPEC.md is a short brief. These are the choices that its owner is likeliest to w
 - Runners may turn round anywhere, and cross their own line.
 - Only the day's last course is measured. A night with no new course has no measurement, and it
   can't be saved for later.
+- Entering a course ignores any `idempotency-key` header, so a retry is entered again, for whichever
+  night it arrives in.
 - A course that's due while the server is down is measured when it comes back, even after the week.
   So the standings may still move just after a town closes.
 - Each section's length is rounded down to a nanometer, and the running total down to a centimeter.

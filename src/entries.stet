@@ -6,6 +6,7 @@ import json { Json }
 import time { Date }
 import server/http { Request, Response, SignedIn }
 import server/private_rows { Private }
+import server/rules
 import server/verbs { Verbs }
 import ./access
 import ./calendar
@@ -53,7 +54,8 @@ fn submit(player: SignedIn<Text>, request: Request, town_id: Str, course: Course
   week = error.found(database.state().weeks.get(town_id))
   if course.fault(week.town) is some(fault) { fail refusal(fault) }
 
-  database.write(request, player, (state, tx) => {
+  // Sending a course twice does no harm, and a key that was kept for each try could fill memory.
+  database.write(request, rules.caller(player).ignore_idempotency_key(), (state, tx) => {
     if not state.is_open(town_id, tx.now) {
       fail error.conflict("this town's week is over", code: "closed")
     }
