@@ -166,6 +166,13 @@ pub State is saved_state.Stored {
     kept_never_unsealed = tx.keeps_rule("a course is never put off, or unsealed", never_unsealed)
     proved require kept_never_unsealed
 
+    // A course that was sealed early could be measured, removed and entered again the same day.
+    never_early = unsealed.all_changes(before.unsealed, (key, _, due_at) => {
+      due_at is not none or not entries.has(key) or tx.now >= calendar.midnight(key.2)
+    })
+
+    tx.guard_rule("a course isn't sealed before its night's end", never_early)
+
     measured_once = measurements.all_changes(before.measurements, (key, earlier, measured) => {
       if measured is none {
         not entries.has(key)

@@ -17,10 +17,15 @@ fn is_allowed(user_id: Str, make_edit: fn(edit State)) -> Bool {
   is_allowed_from(with_one_town(), user_id, make_edit)
 }
 
-// Returns whether the rules let `user_id` make this edit, on the town's first day.
-fn is_allowed_from(before: State, user_id: Str, make_edit: fn(edit State)) -> Bool {
+// Returns whether the rules let `user_id` make this edit. The town's first day begins at the epoch.
+fn is_allowed_from(
+  before: State,
+  user_id: Str,
+  make_edit: fn(edit State),
+  now: Moment = Moment.epoch(),
+) -> Bool {
   role = if user_id == "measurer" { measurer_role } else { 0 }
-  var after = copy before, tx = saved_state.fake_tx(user_id, Moment.epoch(), role)
+  var after = copy before, tx = saved_state.fake_tx(user_id, now, role)
   make_edit(edit after)
   saved_state.run_rules(before, after, edit tx)
   tx.broken_rule is none
@@ -95,7 +100,6 @@ test "a course that's entered is due at its night's end" {
 
 test "a course is never put off, or unsealed" {
   (waiting, sealed) = (with_entry(false), with_entry(true))
-  expect is_allowed_from(waiting, "", state => state.unsealed.remove(key(0)))
   expect not is_allowed_from(
     waiting,
     "ann",
@@ -106,6 +110,13 @@ test "a course is never put off, or unsealed" {
     "ann",
     state => state.unsealed.put(key(0), Moment.epoch() + 24h),
   )
+}
+
+test "a course isn't sealed before its night's end" {
+  late_by = each(-1ms, 0ms, 48h)
+  now = Moment.epoch() + 24h + late_by
+  is_sealed = is_allowed_from(with_entry(false), "", state => state.unsealed.remove(key(0)), now)
+  expect is_sealed == (late_by >= 0ms)
 }
 
 fn put_measurement(edit state: State, cm: Int) {
