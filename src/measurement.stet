@@ -43,14 +43,15 @@ pub spec fn Measurement.is_of(self, town: Town, course: Course) -> Bool {
 
   // The line never leaves the street, and never touches a barrier.
   keeps_to_streets = every section in sections {
-    is_legal(section.stretch(), town.streets, course.barriers)
+    is_legal(Segment { from: section.from, to: section.to }, town.streets, course.barriers)
   }
 
   // It's unbroken, and goes from the start to the finish by the landmarks in order. No taut line
   // that does so is shorter.
   is_shortest_way = runs_course(sections, town, course)
     and is_least(nm, stops_of(town, course), town.streets, course.barriers)
-  reads_true and keeps_to_streets and is_shortest_way
+  keeps_to_limit = course.barriers.size <= town.max_barriers
+  reads_true and keeps_to_streets and is_shortest_way and keeps_to_limit
 }
 
 pub fn measure(town: Town, course: Course) -> Measurement {
