@@ -355,6 +355,30 @@ test "a player who leaves takes their rows with them, and nobody else's" with sc
   })
 }
 
+test "a player who leaves as their course is measured leaves nothing behind" with scenarios {
+  set_time_limit(5m)
+  with_server(() => {
+    (town, ann, bo) = (post_town(ladder()), sign_up("ann"), sign_up("bo"))
+    _ = ann.put("{town}/course", course_closing([5000]))
+    simulate(only: [], () => {
+      _ = tasks.map_index(4, i => match i {
+        0 => pass_a_night()
+        1 => {
+          expect ann.call("DELETE", "/me", `{"password":"ann password"}`).status() == 204
+        }
+        2 => { _ = ann.put("{town}/course", course_closing([15_000])) }
+        else => {
+          expect bo.put("{town}/course", course_closing([5000])).status() == 200
+        }
+      })
+    })
+
+    pass_a_night()
+    expect standings_of(town) == ["1 bo +2323"] and stored_rows("unsealed").is_empty()
+    for name in ["entries", "measurements", "standings"] { expect stored_rows(name).size == 1 }
+  })
+}
+
 test "anyone gets a town's map, and only its player gets a course's" with scenarios {
   with_server(() => {
     (town, ann) = (post_town(Town { ..ladder(), name: "<Ladder & Co>" }), sign_up("ann"))
