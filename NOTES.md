@@ -9,7 +9,17 @@ SPEC.md is a short brief. These are the choices that its owner is likeliest to w
 - **How do closeness and simplicity weigh up?** Closeness decides, to the centimeter. Then come fewer
   barriers, fewer turns, and the earlier entry.
 - **How close may a runner come to a curb or a barrier?** 30 cm, as road races are measured. With no
-  margin, a line could slip between a barrier and the wall that it touches.
+  margin, a line could slip between a barrier and the wall that it touches. But the margin's corners
+  are square, and a real one's are round. That adds up to 13 cm at a right-angle turn, so a course
+  that just qualifies here could be short by a real measurer's rule.
+- **Which is "every shortcut"?** Every one that the runners take. Other ways that would beat the
+  route aren't listed, so closing one may reveal the next on another night.
+- **How long may a barrier be?** Any length. It may run through blocks and close several streets,
+  and still counts as one, for the limit and for simplicity.
+- **Is a player a person or an account?** An account, and anyone may join. So one person can get
+  more measurements, and with thousands of accounts could delay everyone's by hours.
+- **May the measurer leave?** Yes, like any player, and anyone may then take their name, though not
+  their role. Nobody can post a town until the server is started with a new `MEASURER_NAME`.
 - **When is night, and when is the week?** Courses are measured at midnight UTC, and a town is open
   for the seven midnights after it's posted.
 - **What shape is a street?** Streets and plazas are rectangles that run north-south and east-west.
@@ -25,10 +35,10 @@ SPEC.md is a short brief. These are the choices that its owner is likeliest to w
 6. Nobody else can see or change my course.
 7. A town never changes once it's posted.
 8. My measurement is of my course in that town, and my standing is my best qualifying course there.
+9. The shortcuts that I'm told of are the ones that the runners took, by the streets that they used.
 
 ## Other rules
-- Anyone may join, and nothing stops one person from having several accounts and so more
-  measurements. Several towns may be open at once.
+- Several towns may be open at once.
 - A town has at most 60 streets and plazas, 12 landmarks and 40 barriers, and a target of at most
   1,000 km. A route has at most 200 points, and a name at most 80 characters.
 - A town is refused if its start, its finish or a landmark is off the street or can't be reached.
@@ -39,7 +49,7 @@ SPEC.md is a short brief. These are the choices that its owner is likeliest to w
   through a gap of 60 cm.
 - A route has to keep that same distance from curbs and from its own barriers. One that doesn't is
   refused at once, and costs no measurement.
-- A barrier is a straight line of any length. It may run through blocks and across several streets.
+- A barrier is a straight line.
 - Runners may turn round anywhere, and cross their own line.
 - Only the day's last course is measured. A night with no new course has no measurement, and it
   can't be saved for later.
