@@ -1,29 +1,7 @@
 # Notes
 
 ## Open questions
-SPEC.md is a short brief. These are the choices that its owner is likeliest to want otherwise.
-
-- **Does the route bind the runners?** No. It fixes the order of the landmarks, and the runners may
-  use any street that no barrier closes. So a course with shortcuts can still qualify, at the length
-  that's really run.
-- **How do closeness and simplicity weigh up?** Closeness decides, to the centimeter. Then come fewer
-  barriers, fewer turns, and the earlier entry.
-- **How close may a runner come to a curb or a barrier?** 30 cm, as road races are measured. With no
-  margin, a line could slip between a barrier and the wall that it touches. But the margin's corners
-  are square, and a real one's are round. That adds up to 13 cm at a right-angle turn, so a course
-  that just qualifies here could be short by a real measurer's rule.
-- **Which is "every shortcut"?** Every one that the runners take. Other ways that would beat the
-  route aren't listed, so closing one may reveal the next on another night.
-- **How long may a barrier be?** Any length. It may run through blocks and close several streets,
-  and still counts as one, for the limit and for simplicity.
-- **Is a player a person or an account?** An account, and anyone may join. So one person can get
-  more measurements, and with thousands of accounts could delay everyone's by hours.
-- **May the measurer leave?** Yes, like any player, and anyone may then take their name, though not
-  their role. Nobody can post a town until the server is started with a new `MEASURER_NAME`.
-- **When is night, and when is the week?** Courses are measured at midnight UTC, and a town is open
-  for the seven midnights after it's posted.
-- **What shape is a street?** Streets and plazas are rectangles that run north-south and east-west.
-  Barriers, routes and runners go at any angle.
+None.
 
 ## What must always hold
 1. A course that's shorter than the target never qualifies, however close it comes.
@@ -33,23 +11,39 @@ SPEC.md is a short brief. These are the choices that its owner is likeliest to w
 4. No runner can find a shorter way past the landmarks than the measured line.
 5. I get one measurement a night in a town, never two, and a course that was accepted is measured.
 6. Nobody else can see or change my course.
-7. A town never changes once it's posted.
+7. A town never changes once it's posted, and is played to its end by the limits that it was posted
+   with.
 8. My measurement is of my course in that town, and my standing is my best qualifying course there.
 9. The shortcuts that I'm told of are the ones that the runners took, by the streets that they used.
+10. No course is measured or ranked with a barrier that's longer than its town allows, by however
+    little.
+11. Once there's a measurer, no requests, even at the same moment, leave the game without one.
 
 ## Other rules
+- Courses are measured at midnight UTC, and a town is open for the seven midnights after it's posted.
 - Several towns may be open at once.
+- Streets and plazas are rectangles that run north-south and east-west. Barriers, routes and runners
+  go at any angle.
 - A town has at most 60 streets and plazas, 12 landmarks and 40 barriers, and a target of at most
   1,000 km. A route has at most 200 points, and a name at most 80 characters.
 - A town is refused if its start, its finish or a landmark is off the street or can't be reached.
   Nothing checks that its target can be met.
+- A route only fixes the order of the landmarks, and the runners may use any street that no barrier
+  closes. So a course with shortcuts can still qualify, at the length that's really run.
 - A landmark is a point, which runners pass through exactly. A route has to have it as one of its
   own points, and the first time counts.
-- The 30 cm is measured north, south, east and west, so it's up to 42 cm on a diagonal. Runners fit
-  through a gap of 60 cm.
+- Runners keep 30 cm from curbs and barriers. That's measured north, south, east and west, so the
+  margin has square corners, and is up to 42 cm on a diagonal. Runners fit through a gap of 60 cm.
 - A route has to keep that same distance from curbs and from its own barriers. One that doesn't is
   refused at once, and costs no measurement.
-- A barrier is a straight line.
+- A barrier is a straight line. Its length is the distance between its ends, unrounded, whether or
+  not all of it is on the street. It may be exactly as long as the town's `longest_barrier_cm`.
+- That limit is a whole number from 0 to 1,500,000, and is 2,500 if it's left out or null. Any other
+  value gets 400. It's shown wherever `max_barriers` is, which includes the town's map.
+- A town that was posted before there was such a limit shows null, and accepts any length.
+- A course with a longer barrier gets 422 `barrier_too_long`, with the first such barrier and the
+  limit. That comes after `too_many_barriers` and before any fault of the route. It costs no
+  measurement, and leaves the day's earlier course in place.
 - Runners may turn round anywhere, and cross their own line.
 - Only the day's last course is measured. A night with no new course has no measurement, and it
   can't be saved for later.
@@ -59,6 +53,8 @@ SPEC.md is a short brief. These are the choices that its owner is likeliest to w
   So the standings may still move just after a town closes.
 - Each section's length is rounded down to a nanometer, and the running total down to a centimeter.
   So a line that meets the target by only a few nanometers may be called short.
+- `shortcuts` lists just those that the runners take, so closing one may reveal the next on another
+  night.
 - A shortcut is a part of the runners' line, between two landmarks or ends, that beats the taut
   route by over 0.01 mm. Its saving is rounded to the nearest centimeter, so it may be 0.
 - Two detours are two shortcuts if the runners go past a corner of the route in between: on their
@@ -68,8 +64,14 @@ SPEC.md is a short brief. These are the choices that its owner is likeliest to w
 - A shortcut names the fewest streets that it can be run on, in order. Where two would carry it
   equally far, it names the first that the town lists.
 - A turn is any change in the measured line's direction, however slight.
+- Closeness decides the ranking, to the centimeter. Then come fewer barriers, fewer turns, and the
+  earlier entry.
 - A later course never replaces a player's better one. Courses that tie in everything, even the
   millisecond of entry, share a rank.
 - Standings show a player's name, night, length and numbers of barriers and turns. Their courses
   stay private after the week, even from the measurer.
+- Anyone may join, and a player is an account.
 - A player who deletes their account loses their courses and their places in the standings.
+- A measurer may leave in the same way while another remains. The last one gets 409 `last_measurer`,
+  and keeps their account, sessions, courses and standings. A request that wouldn't have deleted the
+  account anyway, such as one with a wrong password, gets its usual refusal.
