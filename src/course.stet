@@ -3,7 +3,7 @@ import json { Json }
 import ./geometry { Point, Segment }
 import ./ground { Ground }
 import ./itinerary { are_between, joins, stops_before, stops_of, tours }
-import ./town { most_barriers, Town }
+import ./town { BarrierLength, most_barriers, Town }
 
 pub type Route = List<Point> where 2 <= it.size <= 200
 pub type Barriers = List<Segment> where it.size <= most_barriers
@@ -11,19 +11,44 @@ pub type Barriers = List<Segment> where it.size <= most_barriers
 pub data Course { route: Route, barriers: Barriers }
 pub Course is Json
 
-// A case's number is an index in the town's landmarks, or in the route.
+// A case's Size is an index in the barriers, in the town's landmarks, or in the route.
 pub type Fault =
   | too_many_barriers
+  | barrier_too_long(Size, BarrierLength)
   | wrong_start
   | wrong_finish
   | misses_landmark(Size)
   | blocked_after(Size)
 
+// By Pythagoras, with nothing rounded.
+pub spec fn is_short_enough(barrier: Segment, town: Town) -> Bool {
+  limit = town.longest_barrier_cm else return true
+  Segment { from, to } = barrier
+  (to.x - from.x) * (to.x - from.x) + (to.y - from.y) * (to.y - from.y) <= limit * limit
+}
+
 // A course with no fault can always be measured, since its own route is one way round.
 pub fn Course.fault(self, town: Town) -> Fault? {
   claim if result is none { @barriers.size <= town.max_barriers and tours(@route, town) }
 
+  // Only too many barriers can hide one that's too long.
+  claim result is some(:too_many_barriers | :barrier_too_long(_, _))
+    or every barrier in @barriers { is_short_enough(barrier, town) }
+
+  // The barrier that's blamed is the first that's too long.
+  claim if result is some(:barrier_too_long(i, limit)) {
+    town.longest_barrier_cm == some(limit)
+      and i < @barriers.size
+      and not is_short_enough(@barriers[i], town)
+      and every earlier in @barriers[..i] { is_short_enough(earlier, town) }
+  }
+
   if @barriers.size > town.max_barriers { return :too_many_barriers }
+  if town.longest_barrier_cm is some(limit)
+      and @barriers.find_where(barrier => barrier.is_longer_than(limit)) is some(i) {
+    return :barrier_too_long(i, limit)
+  }
+
   if @route[0] != town.start { return :wrong_start }
   if @route[@route.size - 1] != town.finish { return :wrong_finish }
   for i, landmark in town.landmarks {

@@ -28,6 +28,10 @@ fn refusal(fault: Fault) -> error.Error {
   (field, reason): (Text, error.Error) = match fault {
     :too_many_barriers =>
       ("barriers", error.new(422, "the town doesn't allow so many", code: "too_many_barriers"))
+    :barrier_too_long(i, limit) => (
+      "barriers[{i}]",
+      error.new(422, "the town allows barriers of up to {limit} cm", code: "barrier_too_long"),
+    )
     :wrong_start => ("route", error.new(422, "it has to begin at the start", code: "wrong_start"))
     :wrong_finish => ("route", error.new(422, "it has to end at the finish", code: "wrong_finish"))
     :misses_landmark(i) => (

@@ -23,6 +23,12 @@ pub fn Point.along(self, axis: Vector) -> Int { @x * axis.x + @y * axis.y }
 
 pub fn Vector.opposite(self) -> Vector { Vector { x: -@x, y: -@y } }
 
+// This compares squares, since a rounded length could hide a slight excess.
+pub fn Segment.is_longer_than(self, cm: Size) -> Bool {
+  offset = @from.toward(@to)
+  offset.x * offset.x + offset.y * offset.y > cm * cm
+}
+
 // A vector at a right angle to the segment.
 pub fn Segment.normal(self) -> Vector { Vector { x: @from.y - @to.y, y: @to.x - @from.x } }
 

@@ -9,9 +9,11 @@ import server/scenarios {
 }
 import server/two_worlds
 import ./course { Course, Route }
-import ./geometry { Coordinate }
-import ./samples { across_low_road, at, high_route, ladder, ladder_with_sights }
-import ./town { Town }
+import ./geometry { Coordinate, Segment }
+import ./samples {
+  across_low_road, at, example_course, example_town, high_route, ladder, ladder_with_sights,
+}
+import ./town { BarrierLength, Town }
 
 fn with_server(scenario: fn()) {
   scenarios.run(
@@ -168,6 +170,52 @@ test "a course with a fault is refused, and tonight's stands" with scenarios {
     expect too_many.status() == 422 and too_many.text_at("error") == "too_many_barriers"
     expect ann.put("/towns/nowhere/course", course_closing([])).status() == 404
     expect ann.get("{town}/courses").json_at("items.0.course") == course_closing([])
+  })
+}
+
+// Enters the course, and returns "accepted" or the refusal's status, code and field.
+fn verdict(player: TestClient, town: Str, course: Course) -> Text {
+  reply = player.put("{town}/course", json.encode(course))
+  if reply.status() == 200 { return "accepted" }
+  "{reply.status()} {reply.text_at("error")} {reply.text_at("field")}"
+}
+
+fn example_with_limit(cm: BarrierLength) -> Town {
+  Town { ..example_town(), longest_barrier_cm: cm }
+}
+
+test "a course is refused at its first barrier that's too long, and told the limit" with scenarios {
+  with_server(() => {
+    (ann, course) = (sign_up("ann"), example_course())
+    towns = [1800, 1799, 1199].map(cm => post_town(example_with_limit(cm)))
+    expect towns.map(town => verdict(ann, town, course))
+      == ["accepted", "422 barrier_too_long barriers[1]", "422 barrier_too_long barriers[0]"]
+    expect ann.put("{towns[1]}/course", json.encode(course)).text_at("message")
+      == "barriers[1]: the town allows barriers of up to 1799 cm"
+  })
+}
+
+test "a barrier's length is checked after their number, and before the route" with scenarios {
+  with_server(() => {
+    (ann, town, course) = (sign_up("ann"), example_with_limit(1199), example_course())
+    expect verdict(ann, post_town(Town { ..town, max_barriers: 1 }), course)
+      == "422 too_many_barriers barriers"
+    expect verdict(ann, post_town(town), Course { ..course, route: copy course.route[1..] })
+      == "422 barrier_too_long barriers[0]"
+  })
+}
+
+test "a limit of 0 only allows a barrier that's a point" with scenarios {
+  with_server(() => {
+    (ann, town) = (sign_up("ann"), post_town(example_with_limit(0)))
+    verdicts = [at(100, 100), at(101, 100)].map(to => {
+      verdict(ann, town, Course {
+        ..example_course(),
+        barriers: [Segment { from: at(100, 100), to }],
+      })
+    })
+
+    expect verdicts == ["accepted", "422 barrier_too_long barriers[0]"]
   })
 }
 

@@ -1,6 +1,6 @@
 // The nightly report on one course.
 import json { Json }
-import ./course { Course }
+import ./course { Course, is_short_enough }
 import ./geometry { Point, Segment }
 import ./ground { Ground }
 import ./inspection
@@ -50,8 +50,9 @@ pub spec fn Measurement.is_of(self, town: Town, course: Course) -> Bool {
   // that does so is shorter.
   is_shortest_way = runs_course(sections, town, course)
     and is_least(nm, stops_of(town, course), town.streets, course.barriers)
-  keeps_to_limit = course.barriers.size <= town.max_barriers
-  reads_true and keeps_to_streets and is_shortest_way and keeps_to_limit
+  keeps_to_limits = course.barriers.size <= town.max_barriers
+    and every barrier in course.barriers { is_short_enough(barrier, town) }
+  reads_true and keeps_to_streets and is_shortest_way and keeps_to_limits
 }
 
 pub fn measure(town: Town, course: Course) -> Measurement {

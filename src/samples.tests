@@ -1,5 +1,6 @@
 // Towns that several tests share.
-import ./course { Route }
+import json
+import ./course { Course, Route }
 import ./geometry { Coordinate, Point, Segment }
 import ./town { Landmark, Street, Town }
 
@@ -43,3 +44,11 @@ pub fn high_route() -> Route {
 
 // Closes Low Road.
 pub fn across_low_road(x: Coordinate) -> Segment { Segment { from: at(x, 0), to: at(x, 1000) } }
+
+// README.md's town and course. The course's barriers are 1,200 and 1,800 cm long.
+pub const example_town_json: Str = embed "../examples/town.json"
+const example_course_json: Str = embed "../examples/course.json"
+
+pub fn example_town() -> Town { json.decode<Town>(example_town_json) }
+
+pub fn example_course() -> Course { json.decode<Course>(example_course_json) }

@@ -27,6 +27,7 @@ pub type Streets = List<Street> where 1 <= it.size <= 60
 pub type Landmarks = List<Landmark> where it.size <= 12
 pub type Target = Int where 1 <= it <= 100_000_000  // 1,000 km
 pub type BarrierCount = Int where 0 <= it <= most_barriers
+pub type BarrierLength = Int where 0 <= it <= 1_500_000
 
 pub data Town {
   name: Name,
@@ -36,9 +37,12 @@ pub data Town {
   landmarks: Landmarks,
   target_cm: Target,
   max_barriers: BarrierCount,
+
+  // A town that was saved without this has no limit, so the default for a new town can't go here.
+  longest_barrier_cm: BarrierLength? = none,
 }
 
-pub Town is Json
+pub Town is Json { writes_null = true }
 
 // How far along a line a runner is: the stretches that they've finished, and the steps into the
 // next. A stretch has so many steps that it meets the edge of any street after a whole number.
