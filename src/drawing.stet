@@ -81,7 +81,9 @@ fn Sheet.whole(self, town: Town, caption: Str, overlay: [Html]) -> Html {
 }
 
 pub fn of_town(town: Town) -> Text {
-  caption = "Target {town.target_cm.with_commas()} cm, with up to {town.max_barriers.with_noun("barrier", "barriers")}"
+  barriers = town.max_barriers.with_noun("barrier", "barriers")
+  limit = town.longest_barrier_cm.map(cm => "at most {cm.with_commas()} cm") else "any length"
+  caption = "Target {town.target_cm.with_commas()} cm, with up to {barriers} of {limit}"
   sheet_for(town).whole(town, caption, []).xml()
 }
 

@@ -11,7 +11,8 @@ import server/two_worlds
 import ./course { Course, Route }
 import ./geometry { Coordinate, Segment }
 import ./samples {
-  across_low_road, at, example_course, example_town, high_route, ladder, ladder_with_sights,
+  across_low_road, at, example_course, example_town, example_town_json, far_route, high_route,
+  ladder, ladder_with_sights, one_barrier_course, six_crossings,
 }
 import ./town { BarrierLength, Town }
 
@@ -49,6 +50,44 @@ test "a street with no width, or off the map, is refused" with scenarios {
       town = json.encode(ladder()).replace(`"east":1000,`, "\"east\":{east},")
       expect log_in("measurer").post("/towns", town).status() == 400
     }
+  })
+}
+
+// The example town, with any JSON at all as its limit.
+fn example_json_with_limit(limit: Str) -> Text {
+  example_town_json.replace(`"max_barriers"`, "\"longest_barrier_cm\": {limit}, \"max_barriers\"")
+}
+
+test "a town shows its limit on a barrier's length, which is 2,500 cm by default" with scenarios {
+  with_server(() => {
+    measurer = log_in("measurer")
+    towns: List<(Text, Int)> = [
+      (example_town_json, 2500),
+      (example_json_with_limit("null"), 2500),
+      (example_json_with_limit("0"), 0),
+      (example_json_with_limit("1500000"), 1_500_000),
+    ]
+
+    for (town, cm) in towns {
+      posted = measurer.post("/towns", town)
+      path = "/towns/{posted.text_at("id")}"
+      expect posted.int_at("town.longest_barrier_cm") == cm
+      expect anonymous().get(path).int_at("town.longest_barrier_cm") == cm
+      map = anonymous().get("{path}/map.svg")
+      expect map.body.contains("with up to 6 barriers of at most {cm.with_commas()} cm")
+    }
+  })
+}
+
+test "a limit that isn't a whole number from 0 to 1,500,000 is refused" with scenarios {
+  with_server(() => {
+    measurer = log_in("measurer")
+    for limit in ["-1", "1.5", "1500001", "99999999999999999999", `"2500"`, "true", "[]"] {
+      reply = measurer.post("/towns", example_json_with_limit(limit))
+      expect (reply.status(), reply.text_at("field")) == (400, "longest_barrier_cm")
+    }
+
+    expect stored_rows("weeks").is_empty()
   })
 }
 
@@ -267,6 +306,39 @@ test "the day's last course is measured at midnight, and not before" with scenar
     pass_a_night()
     pass_a_night()
     expect totals(ann, town) == [some(27_323), some(28_168)]
+  })
+}
+
+test "a barrier that's a hair too long is refused, and the earlier course is measured"
+    with scenarios {
+  with_server(() => {
+    (town, ann, bo) = (post_town(example_town()), sign_up("ann"), sign_up("bo"))
+    course = example_course()
+    expect verdict(ann, town, course) == "accepted"
+    verdicts = [at(1500, 2000), at(2500, 1)].map(to => {
+      barriers = course.barriers + [Segment { from: at(0, 0), to }]
+      verdict(bo, town, Course { ..course, barriers })
+    })
+
+    expect verdicts == ["accepted", "422 barrier_too_long barriers[2]"]
+    pass_a_night()
+    for player in [ann, bo] { expect totals(player, town) == [some(139_184)] }
+    expect bo.get("{town}/courses").int_at("items.0.course.barriers.2.to.x") == 1500
+  })
+}
+
+test "it takes five barriers to close five streets" with scenarios {
+  with_server(() => {
+    (town, ann) = (post_town(six_crossings()), sign_up("ann"))
+    expect verdict(ann, town, one_barrier_course()) == "422 barrier_too_long barriers[0]"
+    barriers = [10_000, 20_000, 30_000, 40_000, 50_000].map(y => {
+      Segment { from: at(10_000, y), to: at(10_000, y + 1000) }
+    })
+
+    expect verdict(ann, town, Course { route: far_route(), barriers }) == "accepted"
+    pass_a_night()
+    expect totals(ann, town) == [some(138_123)]
+    expect ann.get("{town}/courses").json_at("items.0.measurement.qualifies") == "true"
   })
 }
 

@@ -28,6 +28,7 @@ pub fn ladder() -> Town {
     landmarks: [],
     target_cm: 25_000,
     max_barriers: 3,
+    longest_barrier_cm: 2500,
   }
 }
 
@@ -52,3 +53,37 @@ const example_course_json: Str = embed "../examples/course.json"
 pub fn example_town() -> Town { json.decode<Town>(example_town_json) }
 
 pub fn example_course() -> Course { json.decode<Course>(example_course_json) }
+
+// Two long roads, joined by six cross streets. The start and the finish are at their south ends.
+pub fn six_crossings() -> Town {
+  var streets: List<Street> = [
+    Street { name: "West Rd", west: 0, south: 0, east: 1000, north: 61_000 },
+    Street { name: "East Rd", west: 20_000, south: 0, east: 21_000, north: 61_000 },
+  ]
+
+  for k in 1..=6 {
+    south = 10_000 * k
+    streets.push(Street { name: "Cross St {k}", west: 0, south, east: 21_000, north: south + 1000 })
+  }
+
+  Town {
+    name: "Six Crossings",
+    streets,
+    start: at(500, 500),
+    finish: at(20_500, 500),
+    landmarks: [],
+    target_cm: 138_000,
+    max_barriers: 6,
+  }
+}
+
+// Up West Rd, along the last cross street and down East Rd.
+pub fn far_route() -> Route {
+  [at(500, 500), at(500, 60_500), at(20_500, 60_500), at(20_500, 500)]
+}
+
+// The far route, with one barrier of 410 m that closes the five other cross streets.
+pub fn one_barrier_course() -> Course {
+  barrier = Segment { from: at(10_000, 10_000), to: at(10_000, 51_000) }
+  Course { route: far_route(), barriers: [barrier] }
+}

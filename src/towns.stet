@@ -40,7 +40,11 @@ fn check_can_be_run(town: Town) {
   }
 }
 
-fn post(measurer: Staff<Text>, request: Request, town: Town) -> Response {
+const default_longest_barrier_cm = 2500
+
+fn post(measurer: Staff<Text>, request: Request, sent: Town) -> Response {
+  longest_barrier_cm = sent.longest_barrier_cm else default_longest_barrier_cm
+  town = Town { ..sent, longest_barrier_cm }
   request.compute(() => check_can_be_run(town))
   database.write(request, measurer, (state, tx) => {
     (id, closes_at) = (tx.new_id(), calendar.closing_time(tx.now))
