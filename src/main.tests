@@ -462,6 +462,36 @@ test "a standing has the night, length, barriers and turns of its own course" wi
   })
 }
 
+// The program wrote this in a scene, before towns had `longest_barrier_cm`. The log's padding has
+// been cut off. Ann and Bo each entered the one-barrier course in Six Crossings. Hers was measured
+// on the first night, and his is waiting for the second.
+const old_data: [(Str, [u8])] = embed "../test/before_length_limit/"
+
+test "a town that was saved with no limit on a barrier's length is played without one"
+    with scenarios {
+  scenarios.run(main, autostart: false, () => {
+    for (name, contents) in old_data { scenarios.write_file("data/{name}", contents) }
+    move_clock(day + 1h)
+    start([])
+    town = "/towns/{anonymous().get("/towns").text_at("items.0.id")}"
+    expect anonymous().get(town).json_at("town") == json.encode(six_crossings())
+    expect anonymous().get(town).json_at("town.longest_barrier_cm") == "null"
+    expect anonymous().get("{town}/map.svg").body.contains("up to 6 barriers of any length")
+
+    (ann, bo, cy) = (log_in("ann"), log_in("bo"), sign_up("cy"))
+    expect totals(ann, town) == [some(138_123)] and totals(bo, town) == [none]
+    expect standings_of(town) == ["1 ann +123"]
+    expect verdict(cy, town, one_barrier_course()) == "accepted"
+
+    pass_a_night()
+    expect standings_of(town) == ["1 ann +123", "2 bo +123", "3 cy +123"]
+    for i, player in [ann, bo, cy] {
+      expect totals(player, town) == [some(138_123)]
+      expect anonymous().get("{town}/standings").int_at("items.{i}.barriers") == 1
+    }
+  })
+}
+
 test "a player who leaves takes their rows with them, and nobody else's" with scenarios {
   with_server(() => {
     (town, ann, bo) = (post_town(ladder()), sign_up("ann"), sign_up("bo"))
