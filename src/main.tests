@@ -655,3 +655,100 @@ test "an old session needs the password to delete the account" with scenarios {
     expect ann.call("DELETE", "/me", `{"password":"ann password"}`).status() == 204
   })
 }
+
+fn can_post_a_town(member: TestClient) -> Bool {
+  member.post("/towns", json.encode(ladder())).status() == 201
+}
+
+test "the only measurer can't leave, and a player can" with scenarios {
+  with_server(() => {
+    (measurer, ann) = (log_in("measurer"), sign_up("ann"))
+    refused = measurer.delete("/me")
+    expect refused.status() == 409 and refused.text_at("error") == "last_measurer"
+    expect refused.text_at("message").contains("nobody could post a town")
+    expect can_post_a_town(measurer)
+    expect ann.delete("/me").status() == 204
+  })
+}
+
+test "the last measurer keeps their account, sessions, courses and standings" with scenarios {
+  with_server(() => {
+    (town, laptop, phone) = (post_town(ladder()), log_in("measurer"), log_in("measurer"))
+    _ = laptop.put("{town}/course", course_closing([5000]))
+    pass_a_night()
+    _ = laptop.put("{town}/course", course_closing([]))
+    expect laptop.call("DELETE", "/me", `{"password":"measurer password"}`).status() == 409
+    if each(false, true) {
+      kill()
+      start([])
+    }
+
+    pass_a_night()
+    for session in [laptop, phone, log_in("measurer")] {
+      expect totals(session, town) == [some(27_323), some(20_000)]
+    }
+
+    expect standings_of(town) == ["1 measurer +2323"]
+  })
+}
+
+fn restart_with_measurer(name: Str) {
+  kill()
+  start(["MEASURER_NAME={name}", "MEASURER_PASSWORD={name} password"])
+}
+
+test "a measurer's old session needs the password, whether or not they're the last" with scenarios {
+  with_server(() => {
+    is_last = each(false, true)
+    if not is_last { restart_with_measurer("heir") }
+    measurer = log_in("measurer")
+    wait(11m)
+    expect measurer.delete("/me").status() == 403
+    expect measurer.call("DELETE", "/me", `{"password":"a wrong guess"}`).status() == 403
+    expect measurer.call("DELETE", "/me", `{"password":"measurer password"}`).status()
+      == if is_last { 409 } else { 204 }
+  })
+}
+
+test "a measurer hands over to a new name, and takes their rows with them" with scenarios {
+  with_server(() => {
+    (town, measurer, ann) = (post_town(ladder()), log_in("measurer"), sign_up("ann"))
+    for player in [measurer, ann] { _ = player.put("{town}/course", course_closing([5000])) }
+    restart_with_measurer("ann")
+    expect measurer.delete("/me").status() == 409
+    restart_with_measurer("heir")
+    expect measurer.delete("/me").status() == 204
+    pass_a_night()
+    expect standings_of(town) == ["1 ann +2323"] and stored_rows("entries").size == 1
+
+    // The old name doesn't bring the role back, whoever has it.
+    restart_with_measurer("measurer")
+    expect not can_post_a_town(measurer) and not can_post_a_town(sign_up("measurer"))
+    expect log_in("heir").delete("/me").status() == 409
+  })
+}
+
+test "of two measurers who leave at the same moment, one stays" with scenarios {
+  set_time_limit(5m)
+  with_server(() => {
+    restart_with_measurer("heir")
+    measurers = [log_in("measurer"), log_in("heir")]
+    replies = simulate(only: [], () => tasks.map_index(2, i => measurers[i].delete("/me")))
+    expect replies.map(reply => reply.status()).sorted() == [204, 409]
+    for i, reply in replies {
+      if reply.status() == 409 { expect reply.text_at("error") == "last_measurer" }
+      expect can_post_a_town(measurers[i]) == (reply.status() == 409)
+    }
+  })
+}
+
+test "whatever fails as both measurers leave, the game still has one" with scenarios {
+  set_time_limit(5m)
+  with_server(() => {
+    restart_with_measurer("heir")
+    measurers = [log_in("measurer"), log_in("heir")]
+    _ = simulate(() => tasks.map_index(2, i => measurers[i].delete("/me")))
+    wait(2m)
+    expect measurers.any(measurer => can_post_a_town(measurer))
+  })
+}

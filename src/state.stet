@@ -1,5 +1,6 @@
 // The stored data, and the rules that it follows.
 import time { Date }
+import server/members { Members }
 import server/private_rows { Private }
 import server/saved_state { Tx }
 import server/store
@@ -11,6 +12,11 @@ import ./ranking { Score }
 import ./town { Town }
 
 pub const measurer_role = 1
+
+// This reads every account, so it's only for when a measurer leaves.
+pub fn has_measurer(everyone: Members) -> Bool {
+  everyone.list().items.any(member => member.role >= measurer_role)
+}
 
 pub data Week { town: Town, closes_at: Moment }
 
@@ -129,6 +135,9 @@ pub State is saved_state.Stored {
 
     by_measurer = weeks.all_changes(before.weeks, (_, _, _) => tx.role >= measurer_role)
     tx.guard_rule("only a measurer posts a town", by_measurer)
+
+    gave_up_role = tx.role >= measurer_role and tx.members.get(tx.user_id)?.role != some(tx.role)
+    tx.guard_rule("the last measurer can't leave", not gave_up_role or has_measurer(tx.members))
 
     own_entries = entries.all_changes(before.entries, ((player, _, _), _, entry) => {
       player == tx.user_id and (entry is not some(saved) or saved.owner == player)

@@ -17,6 +17,11 @@ fn is_allowed(user_id: Str, make_edit: fn(edit State)) -> Bool {
   is_allowed_from(with_one_town(), user_id, make_edit)
 }
 
+fn add_measurer(edit tx: Tx) {
+  member = members.add_account(edit tx, "measurer", members.no_password(), database)
+  members.set_role(edit tx, member.id, measurer_role, members.allowed_by_app(), database)
+}
+
 // Returns whether the rules let `user_id` make this edit. The town's first day begins at the epoch.
 fn is_allowed_from(
   before: State,
@@ -26,6 +31,7 @@ fn is_allowed_from(
 ) -> Bool {
   role = if user_id == "measurer" { measurer_role } else { 0 }
   var after = copy before, tx = saved_state.fake_tx(user_id, now, role)
+  add_measurer(edit tx)
   make_edit(edit after)
   saved_state.run_rules(before, after, edit tx)
   tx.broken_rule is none
@@ -41,6 +47,15 @@ test "a town never changes" {
 test "only a measurer posts a town" {
   expect is_allowed("measurer", state => state.weeks.insert("next", week()))
   expect not is_allowed("ann", state => state.weeks.insert("next", week()))
+}
+
+test "the last measurer can't leave" {
+  (role, another_remains) = (each(0, measurer_role), each(false, true))
+  var tx = saved_state.fake_tx("gone", Moment.epoch(), role)
+  _ = members.add_account(edit tx, "ann", members.no_password(), database)
+  if another_remains { add_measurer(edit tx) }
+  saved_state.run_rules(State {}, State {}, edit tx)
+  expect (tx.broken_rule is none) == (role == 0 or another_remains)
 }
 
 // Ann's entry for a night, of which the first is 0.
