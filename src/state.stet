@@ -13,9 +13,15 @@ import ./town { Town }
 
 pub const measurer_role = 1
 
-// This reads every account, so it's only for when a measurer leaves.
+// This may read every account, so it's only for when a measurer leaves. Anyone may join, so it
+// doesn't copy them all at once.
 pub fn has_measurer(everyone: Members) -> Bool {
-  everyone.list().items.any(member => member.role >= measurer_role)
+  var cursor: Text = ""
+  loop {
+    page = everyone.list(after: cursor, limit: 100)
+    if page.items.any(member => member.role >= measurer_role) { return true }
+    cursor = page.next else return false
+  }
 }
 
 pub data Week { town: Town, closes_at: Moment }

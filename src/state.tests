@@ -58,6 +58,17 @@ test "the last measurer can't leave" {
   expect (tx.broken_rule is none) == (role == 0 or another_remains)
 }
 
+test "a measurer is found, however many players joined first" {
+  var tx = saved_state.fake_tx("", Moment.epoch())
+  for i in 0..each(0, 99, 100, 250) {
+    _ = members.add_account(edit tx, "player{i}", members.no_password(), database)
+  }
+
+  expect not has_measurer(tx.members)
+  add_measurer(edit tx)
+  expect has_measurer(tx.members)
+}
+
 // Ann's entry for a night, of which the first is 0.
 fn key(night: Int, town_id: Str = "ladder") -> EntryKey {
   ("ann", town_id, Date.from_day_number(night))
