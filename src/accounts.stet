@@ -38,6 +38,8 @@ const password_grace = 600s
 
 fn leave(caller: SignedIn<Text>, request: Request) -> Response {
   password = account.password_if_sent(request)
+
+  // `delete_account` doesn't run `State.rules`, and would let even the last measurer go.
   if caller.role < measurer_role {
     return members.delete_account(request, caller, password, database, password_grace)
   }
