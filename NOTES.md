@@ -1,7 +1,11 @@
 # Notes
 
 ## Open questions
-None.
+- Differences that are each under 0.01 mm can add up to more. Then a list of openings may have to
+  miss one that matters, or have one that saves no more than 0.01 mm by itself. It does the second,
+  so that the closed course never has openings. Is that the right way round?
+- If working out the advice fails, the measurement is saved with `advice` null, like an old one, and
+  it isn't tried again. Should a player be able to tell the two apart?
 
 ## What must always hold
 1. A course that's shorter than the target never qualifies, however close it comes.
@@ -10,7 +14,7 @@ None.
 3. The reported sections, in whole centimeters, add up exactly to the reported total.
 4. No runner can find a shorter way past the landmarks than the measured line.
 5. I get one measurement a night in a town, never two, and a course that was accepted is measured.
-6. Nobody else can see or change my course.
+6. Nobody else can see or change my course, or see its advice.
 7. A town never changes once it's posted, and is played to its end by the limits that it was posted
    with.
 8. My measurement is of my course in that town, and my standing is my best qualifying course there.
@@ -18,6 +22,10 @@ None.
 10. No course is measured or ranked with a barrier that's longer than its town allows, by however
     little.
 11. Once there's a measurer, no requests, even at the same moment, leave the game without one.
+12. If my advice fits, and I enter the same course with a barrier added on each opening, it's
+    accepted while the town is open, measures exactly `closed_cm`, and has no openings.
+13. I'm told of every opening that matters, and of none that doesn't.
+14. Advice never qualifies or ranks a course, and never costs me my measurement.
 
 ## Other rules
 - Courses are measured at midnight UTC, and a town is open for the seven midnights after it's posted.
@@ -53,8 +61,7 @@ None.
   So the standings may still move just after a town closes.
 - Each section's length is rounded down to a nanometer, and the running total down to a centimeter.
   So a line that meets the target by only a few nanometers may be called short.
-- `shortcuts` lists just those that the runners take, so closing one may reveal the next on another
-  night.
+- `shortcuts` lists just those that the runners take. The advice's `openings` has the rest.
 - A shortcut is a part of the runners' line, between two landmarks or ends, that beats the taut
   route by over 0.01 mm. Its saving is rounded to the nearest centimeter, so it may be 0.
 - Two detours are two shortcuts if the runners go past a corner of the route in between: on their
@@ -63,6 +70,20 @@ None.
   up to less than the whole difference.
 - A shortcut names the fewest streets that it can be run on, in order. Where two would carry it
   equally far, it names the first that the town lists.
+- A gate is a north-south or east-west line in whole centimeters from curb to curb, which touches no
+  curb in between. It only counts if the route, as it was drawn, keeps 30 cm from it. It may cross
+  or touch the player's barriers, and the town's limits don't apply to it.
+- With every opening closed, closing all other gates would add at most 0.01 mm to the whole line.
+  Leaving any one opening open takes more than that off it.
+- Of the lists that would do, the advice has one whose longest gate is as short as it can be, and
+  always the same one. It prefers gates near the route, but needn't have the fewest.
+- A gate is only put at a street's very mouth if none inside would do that's within that length.
+- An opening's `from` is its south or west end, and its `streets` are named as a shortcut's are. Its
+  `saves_cm` is over the whole course with the others closed, to the nearest centimeter.
+- Openings come by the largest `saves_cm`, and then by the lowest `from` and `to`, x before y.
+- Advice with no openings fits. Its `closed_cm` and `shortcuts_left` are the measurement's own.
+- A measurement that was saved before there was advice shows `advice` null. A course that was still
+  waiting gets advice.
 - A turn is any change in the measured line's direction, however slight.
 - Closeness decides the ranking, to the centimeter. Then come fewer barriers, fewer turns, and the
   earlier entry.
