@@ -230,3 +230,32 @@ pub fn World.are_directions(self, names: [Name], line: [Point]) -> Bool {
 
   @can_be_run_on(names, line)
 }
+
+pub fn stops(barrier: Segment, stretch: Segment) -> Bool {
+  runs_into(stretch, scaled(barrier.from), scaled(barrier.to))
+}
+
+pub fn gate_cm(gate: Segment) -> Int { (gate.to.x - gate.from.x) + (gate.to.y - gate.from.y) }
+
+// Every gate that doesn't block the route, at every whole centimeter.
+pub fn World.gates_beside(self, route: [Point]) -> List<Segment> {
+  var gates = List<Segment>()
+  for runs_north in [false, true] {
+    for across in 0..=steps * step {
+      var from: Point? = none
+      for along in 0..=steps * step by step {
+        (x, y) = if runs_north { (across, along) } else { (along, across) }
+        has_no_curb_ahead =
+          @is_paved(x, y) and if runs_north { @is_paved(x - 1, y) } else { @is_paved(x, y - 1) }
+        if has_no_curb_ahead {
+          if from is none { from = Point { x, y } }
+        } else if from.take() is some(start) {
+          gates.push(Segment { from: start, to: Point { x, y } })
+        }
+      }
+    }
+  }
+
+  stretches = List.filled_by(route.size - 1, i => Segment { from: route[i], to: route[i + 1] })
+  gates.filter(gate => not stretches.any(stretch => stops(gate, stretch)))
+}
