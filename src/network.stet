@@ -214,3 +214,29 @@ pub fn Network.shortest_line(self, from: Point, to: Point) -> List<Point>? {
 
   @line_to(@search_from(@spot(from)), @spot(to))
 }
+
+// A clear, straight run between the places with these indexes.
+pub data Run { from: Size, to: Size, nm: Nanometers }
+
+// Returns the stops and then the corners, with each run that a shortest line from one stop to the
+// next could use, whichever gates were closed.
+pub fn Network.runs_among(self, stops: [Point]) -> (List<Point>, List<Run>) {
+  var runs = List<Run>()
+  for i, stop in stops {
+    if stops.get(i + 1) is some(next) and @district.lets_pass(Segment { from: stop, to: next }) {
+      runs.push(Run { from: i, to: i + 1, nm: length.between(stop, next) })
+    }
+
+    for Link { corner, nm } in @spot(stop).links {
+      runs.push(Run { from: i, to: stops.size + corner, nm })
+    }
+  }
+
+  for i, links in @links {
+    for Link { corner, nm } in links {
+      if i < corner { runs.push(Run { from: stops.size + i, to: stops.size + corner, nm }) }
+    }
+  }
+
+  (stops + @corners.map(corner => corner.at), runs)
+}
