@@ -259,3 +259,28 @@ pub fn World.gates_beside(self, route: [Point]) -> List<Segment> {
   stretches = List.filled_by(route.size - 1, i => Segment { from: route[i], to: route[i + 1] })
   gates.filter(gate => not stretches.any(stretch => stops(gate, stretch)))
 }
+
+// Whether the way goes on past an end of the gate, on one side of it.
+pub fn World.is_at_mouth(self, gate: Segment) -> Bool {
+  Segment { from, to } = gate
+  if from.x == to.x {
+    [from.x - 1, from.x].any(x => @is_paved(x, from.y - 1) or @is_paved(x, to.y))
+  } else {
+    [from.y - 1, from.y].any(y => @is_paved(from.x - 1, y) or @is_paved(to.x, y))
+  }
+}
+
+// A few long strides that never head back, so that some streets are left for gates to close.
+// Returns none if there's nowhere to stand.
+pub fn World.random_detour(self, edit rng: random.Rng) -> List<Point>? {
+  (fences, free) = (@fences(), @free_points())
+  var walk: List<Point> = [try rng.choice(free)]
+  for _ in 0..2 + rng.below(4) {
+    from = walk[walk.size - 1]
+    in_sight = free.filter(to => @allows(fences, Segment { from, to }))
+    tries = List.filled_by(6, _ => in_sight[rng.below(in_sight.size)])
+    walk.push(try tries.max_by(to => walk.map(been => distance(been, to)).min() else 0.0))
+  }
+
+  walk
+}

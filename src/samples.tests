@@ -77,6 +77,13 @@ pub fn six_crossings() -> Town {
   }
 }
 
+// The same, with the names that the ticket on advice gives its streets.
+pub fn the_u() -> Town {
+  town = six_crossings()
+  streets = town.streets.map(street => Street { ..street, name: street.name.replace(" St ", " ") })
+  Town { ..town, name: "The U", streets }
+}
+
 // Up West Rd, along the last cross street and down East Rd.
 pub fn far_route() -> Route {
   [at(500, 500), at(500, 60_500), at(20_500, 60_500), at(20_500, 500)]

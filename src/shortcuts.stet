@@ -13,7 +13,7 @@ pub data Shortcut { saves_cm: Int, streets: List<Name>, line: List<Point> }
 pub Shortcut is Json
 
 // Lines of the same length differ by less than this, which is 0.01 mm, once they've been rounded.
-const rounding_nm = 10_000
+pub const rounding_nm = 10_000
 
 // Whether runners on this stretch come level with the point, with nothing in between.
 fn goes_past(ground: Ground, from: Point, to: Point, point: Point) -> Bool {
