@@ -22,17 +22,20 @@ fn plain_nm(runs: [Run], leg_count: Size) -> Int {
   List.filled_by(leg_count, leg => nm[leg][leg + 1]).sum()
 }
 
-test "a maze has the length of the runs that it kept, and forgets those it refused" (seed: u32) {
+test "a maze has the length of the runs that were opened, and not of those tried" (seed: u32) {
   var rng = random.new(seed)
-  var maze = Maze(place_count, 2), kept = List<Run>()
+  var maze = Maze(place_count, 3), kept = List<Run>()
   for _ in 0..20 {
-    runs = List.filled_by(rng.below(4), _ => {
+    runs = List.filled_by(rng.below(6), _ => {
       Run { from: rng.below(place_count), to: rng.below(place_count), nm: rng.below(20) }
     })
 
-    (nm, least_nm) = (plain_nm(kept + runs, 2), rng.below(40))
-    expect maze.try_opening(runs, least_nm) == nm
-    if nm >= least_nm { kept.extend(runs) }
+    expect maze.nm_with(runs) == plain_nm(kept + runs, 2)
+    if rng.below(3) == 0 {
+      maze.open(runs)
+      kept.extend(runs)
+    }
+
     expect maze.nm() == plain_nm(kept, 2)
   }
 }
@@ -44,7 +47,7 @@ test "with all of a network's runs open, a maze has the length of its shortest l
   stops = (world.random_walk(edit rng) else return).last_items(4)
   network = Network(Ground(world.streets, world.barriers))
   (places, runs) = network.runs_among(stops)
-  var maze = Maze(places.size, stops.size - 1), nm = 0
+  var maze = Maze(places.size, stops.size), nm = 0
   maze.open(runs)
   for i in 1..stops.size {
     nm += length.of_line(network.shortest_line(stops[i - 1], stops[i]) else panic("it was walked"))

@@ -20,7 +20,7 @@ pub Opening is Json
 pub fn Opening.barrier(self) -> Segment { Segment { from: @from, to: @to } }
 
 // Every way that runners have of going round one course. The places begin with its stops.
-data Ways { places: List<Point>, runs: List<Run>, leg_count: Size }
+data Ways { places: List<Point>, runs: List<Run>, stop_count: Size }
 
 // Returns the runs that pass all of the gates, and then those that don't.
 fn Ways.split(self, runs: [Run], closed: [Gate]) -> (List<Run>, List<Run>) {
@@ -40,7 +40,7 @@ fn Ways.split(self, runs: [Run], closed: [Gate]) -> (List<Run>, List<Run>) {
 // Returns the maze that the gates make, and the runs that they keep out of it.
 fn Ways.closing(self, closed: [Gate]) -> (Maze, List<Run>) {
   (passing, stopped) = @split(@runs, closed)
-  var maze = Maze(@places.size, @leg_count)
+  var maze = Maze(@places.size, @stop_count)
   maze.open(passing)
   (maze, stopped)
 }
@@ -58,7 +58,11 @@ fn Ways.shortest_that_do(self, all: [Gate], enough_nm: Int) -> List<Gate> {
 // Opens each gate in turn, unless the line would fall below `enough_nm`, and returns the ones that
 // stay closed. `held` has the runs that these gates stop and no other closed gate does.
 fn Ways.needed(self, edit maze: Maze, closed: [Gate], held: [Run], enough_nm: Int) -> List<Gate> {
-  if maze.try_opening(held, enough_nm) >= enough_nm { return [] }
+  if maze.nm_with(held) >= enough_nm {
+    maze.open(held)
+    return []
+  }
+
   if closed.size == 1 { return copy closed }
 
   // allow(deep-input): Each call has half as many gates.
@@ -70,9 +74,7 @@ fn Ways.needed(self, edit maze: Maze, closed: [Gate], held: [Run], enough_nm: In
 
 // For each gate, how much shorter the line is with just that one open. `held` is as above.
 fn Ways.savings_nm(self, edit maze: Maze, closed: [Gate], held: [Run]) -> List<Int> {
-  if closed.size <= 1 {
-    return closed.map(_ => maze.nm() - maze.try_opening(held, least_nm: maze.nm() + 1))
-  }
+  if closed.size <= 1 { return closed.map(_ => maze.nm() - maze.nm_with(held)) }
 
   // allow(deep-input): Each call has half as many gates.
   (first, rest) = (closed[..closed.size / 2], closed[closed.size / 2..])
@@ -100,7 +102,7 @@ fn remoteness(gate: Gate, route: [Point]) -> Int {
 pub fn of_course(town: Town, course: Course, network: Network) -> List<Opening> {
   stops = [town.start] + course.legs(town).map(leg => leg[leg.size - 1])
   (places, runs) = network.runs_among(stops)
-  ways = Ways { places, runs, leg_count: stops.size - 1 }
+  ways = Ways { places, runs, stop_count: stops.size }
   all = gates.closable(town.streets, course.route, ways.places)
   enough_nm = ways.closing(all).0.nm() - rounding_nm
 
