@@ -59,16 +59,24 @@ pub fn measure(town: Town, course: Course) -> Measurement {
   require course.fault(town) is none
   claim result.is_of(town, course)
 
-  network = Network(Ground(town.streets, course.barriers))
+  among(course.barriers, town, course)
+}
+
+// Measures the course with these barriers in place of its own, whatever the town's limits. They
+// mustn't block the route.
+pub fn among(barriers: [Segment], town: Town, course: Course) -> Measurement {
+  proved require tours(course.route, town)
+
+  network = Network(Ground(town.streets, barriers))
   line = runners_line(network, town, course)
   proof tautness.holds_in_town(
     network.ground,
     nm_along(line.sections),
     stops_of(town, course),
     town.streets,
-    course.barriers,
+    barriers,
   )
-  confirm_legal(line, town.streets, course.barriers)
+  confirm_legal(line, town.streets, barriers)
   legs = course.legs(town).map(leg => taut.pull(network.ground, leg))
   if inspection.flaw_in(line.sections, legs, network.ground) is some(flaw) {
     panic("the measured line has a flaw: {flaw}")

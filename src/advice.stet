@@ -1,0 +1,48 @@
+// Tells a player all that's left to close, and what the course would then be. It's only advice, so
+// nothing that qualifies or ranks a course reads it.
+import json { Json }
+import ./course { Barriers, Course }
+import ./geometry { Segment }
+import ./ground { Ground }
+import ./measurement { Measurement }
+import ./network { Network }
+import ./openings { Opening }
+import ./shortcuts { Shortcut }
+import ./town { Town }
+
+// All but `openings` are of the closed course, which has one more barrier on each opening.
+pub data Advice {
+  openings: List<Opening>,
+  closed_cm: Int,
+  fits: Bool,
+  shortcuts_left: List<Shortcut>,
+}
+
+pub Advice is Json
+
+// `measured` is the course's own measurement.
+pub fn on_course(town: Town, course: Course, measured: Measurement) -> Advice {
+  require course.fault(town) is none
+
+  found = openings.of_course(town, course, Network(Ground(town.streets, course.barriers)))
+  barriers = course.barriers + found.map(opening => opening.barrier())
+
+  // It's measured in full, just as it will be if the player enters it.
+  closed = if found.is_empty() { measured } else { measurement.among(barriers, town, course) }
+  Advice {
+    openings: found,
+    closed_cm: closed.line.total_cm,
+    fits: would_be_accepted(town, course, barriers),
+    shortcuts_left: closed.shortcuts,
+  }
+}
+
+// Whether the course could be entered with these barriers in place of its own.
+fn would_be_accepted(town: Town, course: Course, barriers: List<Segment>) -> Bool {
+  closed = Course { ..course, barriers: Barriers.of(barriers) else return false }
+  match closed.fault(town) {
+    none => true
+    some(:too_many_barriers | :barrier_too_long(_, _)) => false
+    else => panic("a gate blocks the route")
+  }
+}
