@@ -8,11 +8,12 @@ import server/scenarios {
   TestClient, anonymous, as_user, day, kill, move_clock, start, stored_rows, wait,
 }
 import server/two_worlds
+import ./advice { Advice }
 import ./course { Course, Route }
 import ./geometry { Coordinate, Segment }
 import ./samples {
   across_low_road, at, example_course, example_town, example_town_json, far_route, high_route,
-  ladder, ladder_with_sights, one_barrier_course, six_crossings,
+  ladder, ladder_with_sights, one_barrier_course, six_crossings, the_u,
 }
 import ./town { BarrierLength, Town }
 
@@ -407,6 +408,7 @@ test "whatever fails, a course that was accepted is measured" with scenarios {
     pass_a_night()
     measured = totals(ann, town)
     expect measured == [some(27_323)] or (measured.is_empty() and reply.end is not :status(200))
+    if not measured.is_empty() { expect advice_of(ann, town, 0).closed_cm == 28_168 }
   })
 }
 
@@ -489,6 +491,67 @@ test "a town that was saved with no limit on a barrier's length is played withou
       expect totals(player, town) == [some(138_123)]
       expect anonymous().get("{town}/standings").int_at("items.{i}.barriers") == 1
     }
+  })
+}
+
+fn advice_of(player: TestClient, town: Str, night: Size) -> Advice {
+  json.decode<Advice>(player.get("{town}/courses").json_at("items.{night}.measurement.advice"))
+}
+
+test "a player closes all five cross streets after one night, and qualifies on the next"
+    with scenarios {
+  with_server(() => {
+    (town, ann) = (post_town(the_u()), sign_up("ann"))
+    entered = ann.put("{town}/course", json.encode(Course { route: far_route(), barriers: [] }))
+    expect not entered.contains("advice") and not ann.get("{town}/courses").contains("advice")
+    pass_a_night()
+    mine = ann.get("{town}/courses")
+    expect totals(ann, town) == [some(38_143)]
+    expect mine.int_at("items.0.measurement.shortcuts.size") == 1
+    expect mine.json_at("items.0.measurement.qualifies") == "false"
+      and standings_of(town).is_empty()
+    expect mine.json_at("items.0.measurement.advice.openings.0")
+      == `{"from":{"x":10500,"y":10000},"to":{"x":10500,"y":11000},"streets":["Cross 1"],"saves_cm":99981}`
+
+    Advice { openings, closed_cm, fits, shortcuts_left } = advice_of(ann, town, 0)
+    expect openings.size == 5 and closed_cm == 138_123 and fits and shortcuts_left.is_empty()
+    closed = Course { route: far_route(), barriers: openings.map(opening => opening.barrier()) }
+    expect verdict(ann, town, closed) == "accepted"
+    pass_a_night()
+    expect totals(ann, town) == [some(38_143), some(138_123)]
+      and standings_of(town) == ["1 ann +123"]
+    expect ann.get("{town}/courses").json_at("items.1.measurement.advice")
+      == `{"openings":[],"closed_cm":138123,"fits":true,"shortcuts_left":[]}`
+  })
+}
+
+// The program wrote this in a scene, before there was advice, and its padding has been cut off too.
+// Ann and Bo each entered README.md's course. Hers was measured, and his is waiting.
+const data_before_advice: [(Str, [u8])] = embed "../test/before_advice/data/"
+
+// What that program then showed Ann.
+const courses_before_advice: Str = embed "../test/before_advice/courses.json"
+const map_before_advice: Str = embed "../test/before_advice/map.svg"
+
+test "an old measurement shows no advice, and a course that was waiting gets it" with scenarios {
+  scenarios.run(main, autostart: false, () => {
+    for (name, contents) in data_before_advice { scenarios.write_file("data/{name}", contents) }
+    move_clock(day + 1h)
+    start([])
+    town = "/towns/{anonymous().get("/towns").text_at("items.0.id")}"
+    (ann, bo) = (log_in("ann"), log_in("bo"))
+    expect totals(bo, town) == [none]
+    pass_a_night()
+    kill()
+    start([])
+
+    expect ann.get("{town}/courses").json_at("items.0.measurement.advice") == "null"
+    expect ann.get("{town}/courses").body.replace(`,"advice":null`, "") == courses_before_advice
+    expect ann.get("{town}/courses/2027-03-01/map.svg").body == map_before_advice
+
+    advice = advice_of(bo, town, 0)
+    expect totals(bo, town) == [some(139_184)] and advice.closed_cm == 143_729 and advice.fits
+    expect advice.openings.map(it => (it.streets, it.saves_cm)) == [(["Chapel Hill"], 4545)]
   })
 }
 

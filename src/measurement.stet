@@ -1,5 +1,6 @@
 // The nightly report on one course.
 import json { Json }
+import ./advice { Advice }
 import ./course { Course, is_short_enough }
 import ./geometry { Point, Segment }
 import ./ground { Ground }
@@ -22,9 +23,12 @@ pub data Measurement {
   line: Tape,     // where the runners go
   route_cm: Int,  // how long it would be if they kept to the route, and only cut its corners
   shortcuts: List<Shortcut>,
+
+  // It's none if this was saved before there was advice, or if working that out failed.
+  advice: Advice? = none,
 }
 
-pub Measurement is Json
+pub Measurement is Json { writes_null = true }
 
 // All that's proved of a measurement.
 pub spec fn Measurement.is_of(self, town: Town, course: Course) -> Bool {
@@ -103,6 +107,11 @@ pub type Survey {
 pub fn Survey.new(take town: Town, take course: Course) -> Survey {
   measured = measure(town, course)
   Survey { town, course, measured }
+}
+
+pub fn Survey.advised(self) -> Survey {
+  given = advice.on_course(@town, @course, @measured)
+  Survey { ..self, measured: Measurement { ..@measured, advice: given } }
 }
 
 fn runners_line(network: Network, town: Town, course: Course) -> Tape {

@@ -245,8 +245,8 @@ pub fn World.gates_beside(self, route: [Point]) -> List<Segment> {
       var from: Point? = none
       for along in 0..=steps * step by step {
         (x, y) = if runs_north { (across, along) } else { (along, across) }
-        has_no_curb_ahead =
-          @is_paved(x, y) and if runs_north { @is_paved(x - 1, y) } else { @is_paved(x, y - 1) }
+        has_no_curb_ahead = @is_paved(x, y)
+          and if runs_north { @is_paved(x - 1, y) } else { @is_paved(x, y - 1) }
         if has_no_curb_ahead {
           if from is none { from = Point { x, y } }
         } else if from.take() is some(start) {

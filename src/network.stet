@@ -234,7 +234,9 @@ pub fn Network.runs_among(self, stops: [Point]) -> (List<Point>, List<Run>) {
 
   for i, links in @links {
     for Link { corner, nm } in links {
-      if i < corner { runs.push(Run { from: stops.size + i, to: stops.size + corner, nm }) }
+      if i < corner {
+        runs.push(Run { from: stops.size + i, to: stops.size + corner, nm })
+      }
     }
   }
 

@@ -32,6 +32,9 @@ const job_options = jobs.Options {
   limits: tasks.Limits { cpu: :total(5m) },
 }
 
+// This has to run out before the job's own limit, which would stop the measurement too.
+const advice_limits = tasks.Limits { cpu: :total(4m) }
+
 pub fn add_jobs(edit router: http.Router<Text>) {
   router.background(() => {
     jobs.when_due(database, state => state.unsealed.times(it => it.midnight), seal)
@@ -60,9 +63,22 @@ data Outcome { entry: Entry, survey: Survey }
 fn measure(operator: Operator, sealed: Sealed) -> Outcome? {
   entry = access.entry_to_measure(operator, try database.state().entries.get(sealed.key()))
   week = database.state().weeks.get(sealed.town_id) else panic("a town is never removed")
-  survey = cores.compute(() => Survey(week.town, entry.course))
-    else fail error.unavailable("the measuring was interrupted")
-  Outcome { entry, survey }
+  survey = compute(() => Survey(week.town, entry.course))
+  Outcome { entry, survey: try_advising(advice_limits, () => survey.advised()) else survey }
+}
+
+fn interrupted() -> error.Error { error.unavailable("the measuring was interrupted") }
+
+fn compute(work: pure fn() -> Survey) -> Survey { cores.compute(work) else fail interrupted() }
+
+// Returns none if it panics or goes over a limit, since advice mustn't cost a player their
+// measurement. An interruption still fails the job, which is tried again.
+fn try_advising(limits: tasks.Limits, advise: pure fn() -> Survey) -> Survey? {
+  tasks.isolated(limits: limits, () => some(compute(advise))) catch tasks.StopReport(report) {
+    if report.reason is :canceled | :shutdown { fail interrupted() }
+    Log.line("a measurement is saved without advice: {report}")
+    none
+  }
 }
 
 fn save(edit state: State, edit tx: Tx, operator: Operator, sealed: Sealed, found: Outcome?) {

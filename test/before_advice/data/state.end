@@ -1,0 +1,2 @@
+
+2347979719 9956 14 2 4984
