@@ -3,6 +3,7 @@ import markup
 import ./course { Course }
 import ./geometry { map_size, Point }
 import ./measurement { Measurement }
+import ./openings { Opening }
 import ./town { Name, Street, Town }
 
 // The map's units are centimeters. `pen` is the width of a thin line, which suits the town's size.
@@ -25,6 +26,14 @@ fn Sheet.line(self, points: [Point], color: Str, pens: Int, is_dashed: Bool = fa
   dashes = if is_dashed { "{3 * @pen} {3 * @pen}" } else { "none" }
   """
     <polyline points="{path}" fill="none" stroke="{color}" stroke-width="{pens * @pen}" stroke-dasharray="{dashes}" stroke-linejoin="round"/>
+    """
+}
+
+// Round ends tell it from a barrier without its color, and show it in a street that's a hairline.
+fn Sheet.opening(self, opening: Opening) -> Html {
+  Opening { from, to, .. } = opening
+  """
+    <line x1="{from.x}" y1="{-from.y}" x2="{to.x}" y2="{-to.y}" stroke="#00b8c4" stroke-width="{3 * @pen}" stroke-linecap="round"/>
     """
 }
 
@@ -87,8 +96,8 @@ pub fn of_town(town: Town) -> Text {
   sheet_for(town).whole(town, caption, []).xml()
 }
 
-// The route is dashed, and barriers are red. Once it's measured, the runners' line is blue, and
-// shortcuts are orange.
+// The route is dashed, and barriers are red. Once it's measured, the runners' line is blue,
+// shortcuts are orange, and openings are turquoise.
 pub fn of_course(town: Town, course: Course, measurement: Measurement?) -> Text {
   sheet = sheet_for(town)
   var overlay: List<Html> = [sheet.line(course.route, "#555555", 1, is_dashed: true)]
@@ -100,6 +109,11 @@ pub fn of_course(town: Town, course: Course, measurement: Measurement?) -> Text 
     verdict = if measured.qualifies { "over" } else { "short" }
     (total, gap) = (measured.line.total_cm.with_commas(), measured.over_cm.abs().with_commas())
     caption = "Measured at {total} cm, which is {gap} cm {verdict}"
+    if measured.advice is some(advice) and not advice.openings.is_empty() {
+      overlay.extend(advice.openings.map(opening => sheet.opening(opening)))
+      count = advice.openings.size.with_noun("opening", "openings")
+      caption.add(". With {count} closed: {advice.closed_cm.with_commas()} cm")
+    }
   }
 
   for barrier in course.barriers {

@@ -609,6 +609,35 @@ test "anyone gets a town's map, and only its player gets a course's" with scenar
   })
 }
 
+test "a course's map draws its openings, and its caption counts them if there are any"
+    with scenarios {
+  with_server(() => {
+    (town, ann) = (post_town(the_u()), sign_up("ann"))
+    var course = Course { route: far_route(), barriers: [] }
+    nights: List<(Size, Text)> = [
+      (5, "99,857 cm short. With 5 openings closed: 138,123 cm"),
+      (1, "19,876 cm short. With 1 opening closed: 138,123 cm"),
+      (0, "123 cm over"),
+    ]
+
+    for night, (count, ending) in nights {
+      _ = ann.put("{town}/course", json.encode(course))
+      pass_a_night()
+      map = ann.get("{town}/courses/2027-03-0{night + 1}/map.svg").body
+      expect map.contains("which is {ending}</text>")
+      expect map.count(`stroke="#00b8c4"`) == count
+      expect map.count(`stroke="#d11f1f"`) == course.barriers.size
+
+      gates = advice_of(ann, town, night).openings.map(opening => opening.barrier())
+      for Segment { from, to } in gates {
+        expect map.contains("x1=\"{from.x}\" y1=\"-{from.y}\" x2=\"{to.x}\" y2=\"-{to.y}\"")
+      }
+
+      course = Course { ..course, barriers: course.barriers + gates.first_items(4) }
+    }
+  })
+}
+
 test "two players in one town each see their own course, map and measurement" with scenarios {
   with_server(() => {
     town = post_town(ladder())
