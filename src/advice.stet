@@ -1,7 +1,7 @@
 // Tells a player all that's left to close, and what the course would then be. It's only advice, so
 // nothing that qualifies or ranks a course reads it.
 import json { Json }
-import ./course { Barriers, Course }
+import ./course { Barriers, Course, is_short_enough }
 import ./geometry { Segment }
 import ./ground { Ground }
 import ./measurement { Measurement }
@@ -20,9 +20,33 @@ pub data Advice {
 
 pub Advice is Json
 
+spec fn Advice.closed_barriers(self, course: Course) -> [Segment] {
+  course.barriers + @openings.map(opening => Segment { from: opening.from, to: opening.to })
+}
+
+spec fn are_within_limits(barriers: [Segment], town: Town) -> Bool {
+  barriers.size <= town.max_barriers
+    and every barrier in barriers { is_short_enough(barrier, town) }
+}
+
+// All that's proved of saved advice. Which gates it lists is only tested.
+pub spec fn Advice.is_on(self, town: Town, course: Course) -> Bool {
+  barriers = @closed_barriers(course)
+  @fits == are_within_limits(barriers, town) and any closed: Measurement {
+    closed.is_among(barriers, town, course) and closed.line.total_cm == @closed_cm
+  }
+}
+
 // `measured` is the course's own measurement.
 pub fn on_course(town: Town, course: Course, measured: Measurement) -> Advice {
   require course.fault(town) is none
+  proved require measured.is_of(town, course)
+  claim result.is_on(town, course)
+
+  // A player who enters advice that fits isn't refused for the course.
+  claim if result.fits {
+    Course { ..course, barriers: result.closed_barriers(course) }.fault(town) is none
+  }
 
   found = openings.of_course(town, course, Network(Ground(town.streets, course.barriers)))
   barriers = course.barriers + found.map(opening => opening.barrier())
@@ -39,6 +63,9 @@ pub fn on_course(town: Town, course: Course, measured: Measurement) -> Advice {
 
 // Whether the course could be entered with these barriers in place of its own.
 fn would_be_accepted(town: Town, course: Course, barriers: List<Segment>) -> Bool {
+  claim result == are_within_limits(barriers, town)
+  claim if result { Course { ..course, barriers }.fault(town) is none }
+
   closed = Course { ..course, barriers: Barriers.of(barriers) else return false }
   match closed.fault(town) {
     none => true

@@ -36,6 +36,14 @@ pub spec fn Measurement.is_of(self, town: Town, course: Course) -> Bool {
 
   claim if result { @qualifies == (@line.total_cm >= town.target_cm) }
 
+  keeps_to_limits = course.barriers.size <= town.max_barriers
+    and every barrier in course.barriers { is_short_enough(barrier, town) }
+  has_true_advice = @advice is not some(given) or given.is_on(town, course)
+  @is_among(course.barriers, town, course) and keeps_to_limits and has_true_advice
+}
+
+// The part of that which is about the line, and holds for any barriers.
+pub spec fn Measurement.is_among(self, barriers: [Segment], town: Town, course: Course) -> Bool {
   (sections, nm) = (@line.sections, nm_along(@line.sections))
 
   // A course qualifies if its line is long enough, and never if it's short by even a nanometer.
@@ -47,16 +55,14 @@ pub spec fn Measurement.is_of(self, town: Town, course: Course) -> Bool {
 
   // The line never leaves the street, and never touches a barrier.
   keeps_to_streets = every section in sections {
-    is_legal(Segment { from: section.from, to: section.to }, town.streets, course.barriers)
+    is_legal(Segment { from: section.from, to: section.to }, town.streets, barriers)
   }
 
   // It's unbroken, and goes from the start to the finish by the landmarks in order. No taut line
   // that does so is shorter.
   is_shortest_way = runs_course(sections, town, course)
-    and is_least(nm, stops_of(town, course), town.streets, course.barriers)
-  keeps_to_limits = course.barriers.size <= town.max_barriers
-    and every barrier in course.barriers { is_short_enough(barrier, town) }
-  reads_true and keeps_to_streets and is_shortest_way and keeps_to_limits
+    and is_least(nm, stops_of(town, course), town.streets, barriers)
+  reads_true and keeps_to_streets and is_shortest_way
 }
 
 pub fn measure(town: Town, course: Course) -> Measurement {
@@ -69,7 +75,8 @@ pub fn measure(town: Town, course: Course) -> Measurement {
 // Measures the course with these barriers in place of its own, whatever the town's limits. They
 // mustn't block the route.
 pub fn among(barriers: [Segment], town: Town, course: Course) -> Measurement {
-  proved require tours(course.route, town)
+  require course.fault(town) is none
+  claim result.is_among(barriers, town, course) and result.advice is none
 
   network = Network(Ground(town.streets, barriers))
   line = runners_line(network, town, course)
@@ -110,6 +117,11 @@ pub fn Survey.new(take town: Town, take course: Course) -> Survey {
 }
 
 pub fn Survey.advised(self) -> Survey {
+  // There's advice, and nothing else has changed.
+  claim result.measured.advice is not none
+  claim result.measured == Measurement { ..@measured, advice: result.measured.advice }
+  claim result.town == @town and result.course == @course
+
   given = advice.on_course(@town, @course, @measured)
   Survey { ..self, measured: Measurement { ..@measured, advice: given } }
 }

@@ -63,11 +63,12 @@ fn Ways.needed(self, edit maze: Maze, closed: [Gate], held: [Run], enough_nm: In
     return []
   }
 
-  if closed.size == 1 { return copy closed }
+  if closed.size <= 1 { return copy closed }
 
-  // allow(deep-input): Each call has half as many gates.
   (first, rest) = (closed[..closed.size / 2], closed[closed.size / 2..])
   (held_by_first, held_by_rest) = @split(held, rest)
+
+  // allow(may-not-terminate): Each call has half as many gates.
   kept = @needed(edit maze, first, held_by_first, enough_nm)
   kept + @needed(edit maze, rest, @split(held_by_rest, kept).0, enough_nm)
 }
@@ -76,8 +77,9 @@ fn Ways.needed(self, edit maze: Maze, closed: [Gate], held: [Run], enough_nm: In
 fn Ways.savings_nm(self, edit maze: Maze, closed: [Gate], held: [Run]) -> List<Int> {
   if closed.size <= 1 { return closed.map(_ => maze.nm() - maze.nm_with(held)) }
 
-  // allow(deep-input): Each call has half as many gates.
   (first, rest) = (closed[..closed.size / 2], closed[closed.size / 2..])
+
+  // allow(may-not-terminate): Each call has half as many gates.
   @savings_nm(edit maze, first, @split(held, rest).0)
     + @savings_nm(edit maze, rest, @split(held, first).0)
 }
@@ -100,6 +102,8 @@ fn remoteness(gate: Gate, route: [Point]) -> Int {
 
 // `network` has the course's own barriers. The largest saving comes first.
 pub fn of_course(town: Town, course: Course, network: Network) -> List<Opening> {
+  require course.fault(town) is none
+
   stops = [town.start] + course.legs(town).map(leg => leg[leg.size - 1])
   (places, runs) = network.runs_among(stops)
   ways = Ways { places, runs, stop_count: stops.size }
