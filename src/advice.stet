@@ -37,22 +37,23 @@ pub spec fn Advice.is_on(self, town: Town, course: Course) -> Bool {
   }
 }
 
-// `measured` is the course's own measurement.
-pub fn on_course(town: Town, course: Course, measured: Measurement) -> Advice {
+pub fn on_course(town: Town, course: Course) -> Advice {
   require course.fault(town) is none
-  proved require measured.is_of(town, course)
   claim result.is_on(town, course)
 
-  // A player who enters advice that fits isn't refused for the course.
+  // A player who follows advice that fits has a course with no fault, and gets what they were told.
   claim if result.fits {
-    Course { ..course, barriers: result.closed_barriers(course) }.fault(town) is none
+    entered = Course { ..course, barriers: result.closed_barriers(course) }
+    entered.fault(town) is none
+      and measurement.measure(town, entered).line.total_cm == result.closed_cm
+      and measurement.measure(town, entered).shortcuts == result.shortcuts_left
   }
 
   found = openings.of_course(town, course, Network(Ground(town.streets, course.barriers)))
   barriers = course.barriers + found.map(opening => opening.barrier())
 
   // It's measured in full, just as it will be if the player enters it.
-  closed = if found.is_empty() { measured } else { measurement.among(barriers, town, course) }
+  closed = measurement.among(barriers, town, course)
   Advice {
     openings: found,
     closed_cm: closed.line.total_cm,

@@ -5,22 +5,18 @@ import ./model
 import ./samples { at, example_course, example_town, far_route, ladder, the_u }
 import ./town { BarrierCount, BarrierLength, Landmark, Street }
 
-fn advice_on(town: Town, course: Course) -> Advice {
-  on_course(town, course, measure(town, course))
-}
-
 fn bare(route: Route) -> Course { Course { route, barriers: [] } }
 
 fn Advice.savings(self) -> List<Int> { @openings.map(opening => opening.saves_cm) }
 
 test "the U would qualify with its five openings closed" {
-  advice = advice_on(the_u(), bare(far_route()))
+  advice = on_course(the_u(), bare(far_route()))
   expect advice.openings.size == 5 and advice.closed_cm == 138_123
   expect advice.fits and advice.shortcuts_left.is_empty()
 }
 
 test "the town's limits decide whether advice fits, and nothing else about it" {
-  unlimited = advice_on(the_u(), bare(far_route()))
+  unlimited = on_course(the_u(), bare(far_route()))
   limits: List<(BarrierCount, BarrierLength, Bool)> = [
     (5, 1000, true),
     (4, 1000, false),
@@ -28,7 +24,7 @@ test "the town's limits decide whether advice fits, and nothing else about it" {
   ]
   for (max_barriers, longest_barrier_cm, fits) in limits {
     town = Town { ..the_u(), max_barriers, longest_barrier_cm }
-    expect advice_on(town, bare(far_route())) == Advice { ..unlimited, fits }
+    expect on_course(town, bare(far_route())) == Advice { ..unlimited, fits }
   }
 }
 
@@ -39,7 +35,7 @@ test "a player's own barriers stay, and count toward the limit" {
     barriers: [Segment { from: at(10_000, 10_000), to: at(10_000, y) }],
   }
 
-  advice = advice_on(Town { ..the_u(), max_barriers: 5 }, course)
+  advice = on_course(Town { ..the_u(), max_barriers: 5 }, course)
   expect advice.openings.size == openings and advice.closed_cm == 138_123
   expect advice.fits == (openings == 4)
 }
@@ -47,19 +43,19 @@ test "a player's own barriers stay, and count toward the limit" {
 test "advice doesn't fit if it takes more barriers than any town allows" {
   count = each(35, 36)
   barriers = List.filled(count, Segment { from: at(5000, 5000), to: at(5000, 5000) })
-  advice = advice_on(Town { ..the_u(), max_barriers: 40 }, Course { route: far_route(), barriers })
+  advice = on_course(Town { ..the_u(), max_barriers: 40 }, Course { route: far_route(), barriers })
   expect advice.closed_cm == 138_123 and advice.fits == (count == 35)
 }
 
 test "advice doesn't fit if a street is wider than a barrier may be" {
   wide = Street { name: "Wide", west: 0, south: 28_000, east: 21_000, north: 33_000 }
   town = Town { ..the_u(), streets: the_u().streets + [wide], longest_barrier_cm: 2500 }
-  expect not advice_on(town, bare(far_route())).fits
+  expect not on_course(town, bare(far_route())).fits
 }
 
 test "advice with no openings fits, though the town allows no barriers" {
   town = Town { ..ladder(), max_barriers: 0, longest_barrier_cm: 0 }
-  expect advice_on(town, bare([town.start, town.finish]))
+  expect on_course(town, bare([town.start, town.finish]))
     == Advice { openings: [], closed_cm: 20_000, fits: true, shortcuts_left: [] }
 }
 
@@ -67,7 +63,7 @@ test "the closed course still passes the landmarks" {
   town = Town { ..the_u(), landmarks: [Landmark { name: "Well", at: at(500, 35_000) }] }
   course = bare([town.start, at(500, 35_000)] + far_route()[1..])
   expect measure(town, course).line.total_cm == 87_156
-  expect advice_on(town, course).closed_cm == 138_126
+  expect on_course(town, course).closed_cm == 138_126
 }
 
 test "a shortcut by a street that the route needs is left" {
@@ -82,7 +78,7 @@ test "a shortcut by a street that the route needs is left" {
     at(20_500, 500),
   ])
 
-  advice = advice_on(the_u(), course)
+  advice = on_course(the_u(), course)
   expect measure(the_u(), course).route_cm == 174_411
   expect advice.openings.map(opening => opening.streets) == [["Cross 1"], ["Cross 2"]]
   expect advice.savings() == [39_984, 19_996] and advice.closed_cm == 78_127
@@ -90,7 +86,7 @@ test "a shortcut by a street that the route needs is left" {
 }
 
 test "the example would be 143,729 cm with Chapel Hill closed" {
-  advice = advice_on(example_town(), example_course())
+  advice = on_course(example_town(), example_course())
   expect advice.savings() == [4545] and advice.closed_cm == 143_729 and advice.fits
 }
 
@@ -109,12 +105,12 @@ test "a player who follows their advice gets just what it said, and no more open
     landmarks =
       List.filled_by(rng.below(3), _ => Landmark { name: "Well", at: route[rng.below(route.size)] })
     town = Town { ..ladder(), streets: world.streets, start, finish, landmarks, max_barriers: 40 }
-    advice = advice_on(town, Course { route, barriers: world.barriers })
+    advice = on_course(town, Course { route, barriers: world.barriers })
     closed = Course { route, barriers: world.barriers + advice.openings.map(it => it.barrier()) }
     expect advice.fits and closed.fault(town) is none
 
     measured = measure(town, closed)
     expect (measured.line.total_cm, measured.shortcuts) == (advice.closed_cm, advice.shortcuts_left)
-    expect on_course(town, closed, measured) == Advice { ..advice, openings: [] }
+    expect on_course(town, closed) == Advice { ..advice, openings: [] }
   }
 }

@@ -122,8 +122,7 @@ pub fn Survey.advised(self) -> Survey {
   claim result.measured == Measurement { ..@measured, advice: result.measured.advice }
   claim result.town == @town and result.course == @course
 
-  given = advice.on_course(@town, @course, @measured)
-  Survey { ..self, measured: Measurement { ..@measured, advice: given } }
+  Survey { ..self, measured: Measurement { ..@measured, advice: advice.on_course(@town, @course) } }
 }
 
 fn runners_line(network: Network, town: Town, course: Course) -> Tape {
