@@ -64,20 +64,23 @@ fn measure(operator: Operator, sealed: Sealed) -> Outcome? {
   entry = access.entry_to_measure(operator, try database.state().entries.get(sealed.key()))
   week = database.state().weeks.get(sealed.town_id) else panic("a town is never removed")
   survey = compute(() => Survey(week.town, entry.course))
-  Outcome { entry, survey: try_advising(advice_limits, () => survey.advised()) else survey }
+  Outcome { entry, survey: try_advising(survey, advice_limits, it => it.advised()) }
 }
 
 fn interrupted() -> error.Error { error.unavailable("the measuring was interrupted") }
 
 fn compute(work: pure fn() -> Survey) -> Survey { cores.compute(work) else fail interrupted() }
 
-// Returns none if it panics or goes over a limit, since advice mustn't cost a player their
-// measurement. An interruption still fails the job, which is tried again.
-fn try_advising(limits: tasks.Limits, advise: pure fn() -> Survey) -> Survey? {
-  tasks.isolated(limits: limits, () => some(compute(advise))) catch tasks.StopReport(report) {
+// Returns the survey as it was if `advise` panics or goes over a limit, since advice mustn't cost a
+// player their measurement. An interruption still fails the job, which is tried again.
+fn try_advising(survey: Survey, limits: tasks.Limits, advise: pure fn(Survey) -> Survey) -> Survey {
+  tasks.isolated(
+    limits: limits,
+    () => compute(() => advise(survey)),
+  ) catch tasks.StopReport(report) {
     if report.reason is :canceled | :shutdown { fail interrupted() }
     Log.line("a measurement is saved without advice: {report}")
-    none
+    survey
   }
 }
 

@@ -6,25 +6,25 @@ import ./samples { far_route, the_u }
 fn survey() -> Survey { Survey(the_u(), Course { route: far_route(), barriers: [] }) }
 
 test "advice changes nothing else in a measurement" {
-  advised = try_advising(advice_limits, () => survey().advised()) else panic("it was stopped")
+  advised = try_advising(survey(), advice_limits, it => it.advised())
   expect advised.measured.advice is not none
   expect Measurement { ..advised.measured, advice: none } == survey().measured
 }
 
-test "advice that panics doesn't stop the night's job" {
+test "advice that panics leaves the measurement as it was" {
   sim.allow_panics(1)
-  expect try_advising(advice_limits, () => panic("a bug in the advice")) is none
+  expect try_advising(survey(), advice_limits, _ => panic("a bug in the advice")) == survey()
 }
 
-fn advise_forever() -> Survey {
-  var advised = survey()
+fn advise_forever(first: Survey) -> Survey {
+  var advised = copy first
   while advised.measured.line.total_cm > 0 { advised = advised.advised() }
   advised
 }
 
-test "advice that never ends doesn't stop the night's job" {
+test "advice that never ends leaves the measurement as it was" {
   sim.allow_panics(2)  // The computation is stopped, and so is the task that waits for it.
-  expect try_advising(tasks.Limits { cpu: :total(100ms) }, () => advise_forever()) is none
+  expect try_advising(survey(), tasks.Limits { cpu: :total(100ms) }, advise_forever) == survey()
 }
 
 test "advice runs out of time well before its job does" {
@@ -36,6 +36,6 @@ test "advice runs out of time well before its job does" {
 test "advice that's interrupted isn't given up" {
   expect tasks.limit_waits(
     0s,
-    () => try_advising(advice_limits, () => survey().advised()),
+    () => try_advising(survey(), advice_limits, it => it.advised()),
   ) fails error.Error { status: 503, .. }
 }
