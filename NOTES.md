@@ -1,9 +1,9 @@
 # Notes
 
 ## Open questions
-- Differences that are each under 0.01 mm can add up to more. Then a list of openings may have to
-  miss one that matters, or have one that saves no more than 0.01 mm by itself. It does the second,
-  so that the closed course never has openings. Is that the right way round?
+- Differences that are each under 0.01 mm can add up to more. Then there may be no list with none
+  missing and none needless. Where they do add up, the advice misses none, so that the closed course
+  has no openings, and may list a gate that saves no more than 0.01 mm by itself. Is that right?
 - If working out the advice fails, the measurement is saved with `advice` null, like an old one, and
   it isn't tried again. Should a player be able to tell the two apart?
 
