@@ -1,11 +1,12 @@
 # Notes
 
 ## Open questions
-- Differences that are each under 0.01 mm can add up to more. Then there may be no list with none
-  missing and none needless. Where they do add up, the advice misses none, so that the closed course
-  has no openings, and may list a gate that saves no more than 0.01 mm by itself. Is that right?
-- If working out the advice fails, the measurement is saved with `advice` null, like an old one, and
-  it isn't tried again. Should a player be able to tell the two apart?
+- A route may be clear as it was sent, and yet be blocked once it bends to an added landmark, such as
+  one behind a barrier. It gets 422 `blocked`, since it may not be possible to measure it (rule 5).
+  No later stretch is tried for that landmark. Is that right?
+- The reverse is accepted: a stretch that's blocked as it was sent, but clear by way of its added
+  landmarks. Advice only keeps clear of the saved route, so refusing it would break rule 12 for a
+  player who sends the same points again. Is that right?
 
 ## What must always hold
 1. A course that's shorter than the target never qualifies, however close it comes.
@@ -24,8 +25,12 @@
 11. Once there's a measurer, no requests, even at the same moment, leave the game without one.
 12. If my advice fits, and I enter the same course with a barrier added on each opening, it's
     accepted while the town is open, measures exactly `closed_cm`, and has no openings.
-13. I'm told of every opening that matters, and of none that doesn't.
+13. I'm told of every opening that matters, and of none that doesn't. Where tiny differences add up,
+    missing no opening comes first.
 14. Advice never qualifies or ranks a course, and never costs me my measurement.
+15. A course that's in order and lists every landmark is entered unchanged.
+16. None of my points is moved, dropped or reordered, and only landmarks are added.
+17. A route that stays more than 100 cm from a landmark is never accepted.
 
 ## Other rules
 - Courses are measured at midnight UTC, and a town is open for the seven midnights after it's posted.
@@ -38,12 +43,21 @@
   Nothing checks that its target can be met.
 - A route only fixes the order of the landmarks, and the runners may use any street that no barrier
   closes. So a course with shortcuts can still qualify, at the length that's really run.
-- A landmark is a point, which runners pass through exactly. A route has to have it as one of its
-  own points, and the first time counts.
+- A landmark is a point, which runners pass through exactly. If a route lists it, the first time
+  counts, even where an earlier stretch goes past it.
+- A stretch joins two consecutive points of the route as it was sent. Its distance from a landmark is
+  that of its nearest part, unrounded, whatever is in between.
+- A landmark that the route doesn't list is added between the ends of the first stretch that's within
+  100 cm. Several on one stretch go by their distance from its first point, nearest first, and then
+  in the town's order. Landmarks at the same spot add one point.
+- `missed_landmark` names the first landmark that's over 100 cm from the whole route. If there's none,
+  but the added points would make more than 200, it names the first that the route doesn't list.
+- A course is saved, shown, drawn and measured with its added points. A refusal's `field`, such as
+  `route[2]`, counts the points as they were sent.
 - Runners keep 30 cm from curbs and barriers. That's measured north, south, east and west, so the
   margin has square corners, and is up to 42 cm on a diagonal. Runners fit through a gap of 60 cm.
-- A route has to keep that same distance from curbs and from its own barriers. One that doesn't is
-  refused at once, and costs no measurement.
+- A route, with its added points, has to keep that same distance from curbs and from its own
+  barriers. One that doesn't is refused at once, and costs no measurement.
 - A barrier is a straight line. Its length is the distance between its ends, unrounded, whether or
   not all of it is on the street. It may be exactly as long as the town's `longest_barrier_cm`.
 - That limit is a whole number from 0 to 1,500,000, and is 2,500 if it's left out or null. Any other
@@ -71,10 +85,11 @@
 - A shortcut names the fewest streets that it can be run on, in order. Where two would carry it
   equally far, it names the first that the town lists.
 - A gate is a north-south or east-west line in whole centimeters from curb to curb, which touches no
-  curb in between. It only counts if the route, as it was drawn, keeps 30 cm from it. It may cross
+  curb in between. It only counts if the route, as it was saved, keeps 30 cm from it. It may cross
   or touch the player's barriers, and the town's limits don't apply to it.
 - With every opening closed, closing all other gates would add at most 0.01 mm to the whole line.
-  Leaving any one opening open takes more than that off it.
+  Leaving any one opening open takes more than that off it. But where differences that are each under
+  0.01 mm add up to more, a gate may be listed that saves no more than that by itself.
 - Of the lists that would do, the advice has one whose longest gate is as short as it can be, and
   always the same one. It prefers gates near the route, but needn't have the fewest.
 - A gate is only put at a street's very mouth if none inside would do that's within that length.
@@ -84,6 +99,7 @@
 - Advice with no openings fits. Its `closed_cm` and `shortcuts_left` are the measurement's own.
 - A measurement that was saved before there was advice shows `advice` null. A course that was still
   waiting gets advice.
+- Advice that fails shows null, like an old measurement's, and isn't tried again.
 - A turn is any change in the measured line's direction, however slight.
 - Closeness decides the ranking, to the centimeter. Then come fewer barriers, fewer turns, and the
   earlier entry.
