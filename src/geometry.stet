@@ -23,10 +23,23 @@ pub fn Point.along(self, axis: Vector) -> Int { @x * axis.x + @y * axis.y }
 
 pub fn Vector.opposite(self) -> Vector { Vector { x: -@x, y: -@y } }
 
+pub fn Vector.length_squared(self) -> Int { @x * @x + @y * @y }
+
 // This compares squares, since a rounded length could hide a slight excess.
 pub fn Segment.is_longer_than(self, cm: Size) -> Bool {
-  offset = @from.toward(@to)
-  offset.x * offset.x + offset.y * offset.y > cm * cm
+  @from.toward(@to).length_squared() > cm * cm
+}
+
+// Whether the segment's nearest part is at most `cm` from the point, with nothing rounded.
+pub fn Segment.comes_within(self, cm: Coordinate, point: Point) -> Bool {
+  (heading, offset) = (@from.toward(@to), @from.toward(point))
+
+  // How far the point is along the segment, and to one side of it, each times the segment's length.
+  ahead = heading.x * offset.x + heading.y * offset.y
+  aside = heading.x * offset.y - heading.y * offset.x
+  if ahead <= 0 { return offset.length_squared() <= cm * cm }
+  if ahead >= heading.length_squared() { return @to.toward(point).length_squared() <= cm * cm }
+  i128(aside) * aside <= i128(heading.length_squared()) * cm * cm
 }
 
 // A vector at a right angle to the segment.
