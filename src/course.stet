@@ -65,6 +65,54 @@ pub fn Course.fault(self, town: Town) -> Fault? {
   none
 }
 
+// How near to a landmark a route has to come.
+const near_enough_cm = 100
+
+// Returns the course as it's entered, with a point for each landmark that its route only goes past.
+// A fault counts the route's points as they were sent.
+pub fn Course.admit(self, town: Town) -> Course {
+  first_fault = @fault(town) else return self
+  :misses_landmark(_) = first_fault else fail first_fault
+  if town.landmarks.find_where(landmark => not goes_past(@route, landmark.at)) is some(i) {
+    fail Fault.misses_landmark(i)
+  }
+
+  route = Route.of(with_landmarks(@route, town)) else fail first_fault
+
+  // This is the route that's measured, and that advice keeps clear of. So it's the one that mustn't
+  // be blocked, whether or not the one that was sent is.
+  entered = Course { ..self, route }
+  fault = entered.fault(town) else return entered
+  :blocked_after(i) = fault else panic("every landmark is listed, and the ends are the same")
+  fail Fault.blocked_after(route[1..i + 1].count(point => @route.has(point)))
+}
+
+fn goes_past(route: Route, point: Point) -> Bool {
+  for i in 1..route.size {
+    if Segment { from: route[i - 1], to: route[i] }.comes_within(near_enough_cm, point) {
+      return true
+    }
+  }
+
+  false
+}
+
+// Puts each landmark that the route doesn't list on the first stretch that's near enough.
+fn with_landmarks(route: Route, town: Town) -> List<Point> {
+  unlisted = town.landmarks.map(landmark => landmark.at).filter(at => not route.has(at))
+  var points: List<Point> = [route[0]]
+  for i in 1..route.size {
+    (from, to) = (route[i - 1], route[i])
+    passed = unlisted.filter(at => Segment { from, to }.comes_within(near_enough_cm, at))
+
+    // The sort is stable, so a tie keeps the town's order.
+    for at in passed.sorted_by(at => from.toward(at).length_squared()) { points.push_unique(at) }
+    points.push(to)
+  }
+
+  points
+}
+
 // Cuts the route where it first comes to each landmark. Runners have to pass the ends of these
 // legs, in order, and are free in between.
 pub fn Course.legs(self, town: Town) -> List<List<Point>> {

@@ -1,4 +1,4 @@
-import ./samples { across_low_road, at, high_route, ladder, ladder_with_sights }
+import ./samples { across_low_road, at, high_route, ladder, ladder_with_sights, plaza }
 
 fn fault_of(route: Route, barriers: Barriers = []) -> Fault? {
   Course { route, barriers }.fault(ladder_with_sights())
@@ -47,4 +47,52 @@ test "legs end at the first visit to each landmark, in the route's order" {
   expect course.legs(ladder_with_sights())
     == [[start, well], [well, mill], [mill, well, start, finish]]
   expect course.legs(ladder()) == [course.route]
+}
+
+fn admit_in_plaza(route: Route, landmarks: [Point], barriers: Barriers = []) -> Route {
+  Course { route, barriers }.admit(plaza(route, landmarks)).route
+}
+
+test "landmarks on one stretch go by their distance from its first point, and not along it" {
+  (from, to) = (at(1000, 1000), at(9000, 1000))
+  (aside, ahead, behind) = (at(1010, 1090), at(1050, 1000), at(930, 1000))
+  expect admit_in_plaza([from, to], [aside, behind, ahead]) == [from, ahead, behind, aside, to]
+}
+
+test "landmarks that tie keep the town's order, and one spot adds one point" {
+  (from, to, left, right) = (at(1000, 1000), at(9000, 1000), at(5000, 1050), at(5000, 950))
+  expect admit_in_plaza([from, to], [left, right, left]) == [from, left, right, to]
+  expect admit_in_plaza([from, to], [right, left, right]) == [from, right, left, to]
+}
+
+test "a stretch is as it was sent, and doesn't bend toward one landmark to reach another" {
+  route: Route = [at(1000, 1000), at(9000, 1000)]
+  expect admit_in_plaza(route, [at(5000, 1100), at(5100, 1150)]) fails :misses_landmark(1)
+}
+
+test "a landmark by a repeated point goes between the repeats" {
+  (here, landmark) = (at(1000, 1000), at(1060, 1080))
+  expect admit_in_plaza([here, here, here], [landmark]) == [here, landmark, here, here]
+}
+
+test "a landmark that's too far is named before one that there's no room for" {
+  (from, to, near, far) = (at(1000, 1000), at(9000, 1000), at(5000, 1000), at(5000, 5000))
+  route: Route = List.filled(each(198, 199), from) + [to]
+  expect admit_in_plaza(route, [to, near, far, at(6000, 6000)]) fails :misses_landmark(2)
+  expect admit_in_plaza(route, [to, near, at(4000, 1000)]) fails :misses_landmark(1)
+}
+
+test "a landmark that's walled in by barriers is refused, though the route goes past it" {
+  route: Route = [at(1000, 500), at(1000, 1000), at(9000, 1000)]
+  corners = [at(4950, 1050), at(5050, 1050), at(5050, 1150), at(4950, 1150)]
+  walls: Barriers = List.filled_by(4, i => Segment { from: corners[i], to: corners[(i + 1) % 4] })
+  expect admit_in_plaza(route, [], walls) == route
+  expect admit_in_plaza(route, [at(1000, 700), at(5000, 1100)], walls) fails :blocked_after(1)
+}
+
+test "a stretch that's blocked as it was sent may be clear by way of its landmark" {
+  (from, to, landmark) = (at(1000, 1000), at(9000, 1000), at(5000, 1100))
+  barriers: Barriers = [Segment { from: at(5000, 0), to: at(5000, 1000) }]
+  expect admit_in_plaza([from, to], [], barriers) fails :blocked_after(0)
+  expect admit_in_plaza([from, to], [landmark], barriers) == [from, landmark, to]
 }

@@ -94,3 +94,15 @@ pub fn one_barrier_course() -> Course {
   barrier = Segment { from: at(10_000, 10_000), to: at(10_000, 51_000) }
   Course { route: far_route(), barriers: [barrier] }
 }
+
+// The town, with landmarks at just these spots.
+pub fn with_landmarks_at(town: Town, spots: [Point]) -> Town {
+  Town { ..town, landmarks: spots.map(spot => Landmark { name: "Landmark", at: spot }) }
+}
+
+// One square of 100 m, which starts and finishes where the route does.
+pub fn plaza(route: Route, landmarks: [Point]) -> Town {
+  streets: List<Street> = [Street { name: "Plaza", west: 0, south: 0, east: 10_000, north: 10_000 }]
+  (start, finish) = (route[0], route[route.size - 1])
+  with_landmarks_at(Town { ..the_u(), name: "The plaza", streets, start, finish }, landmarks)
+}
