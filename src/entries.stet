@@ -53,10 +53,10 @@ fn refusal(fault: Fault) -> error.Error {
 
 // Enters a course for tonight, in place of any that was entered earlier today. The reply says
 // nothing about its length.
-fn submit(player: SignedIn<Text>, request: Request, town_id: Str, course: Course) -> Response {
+fn submit(player: SignedIn<Text>, request: Request, town_id: Str, sent: Course) -> Response {
   // A town never changes, so this needn't hold up other writers.
   week = error.found(database.state().weeks.get(town_id))
-  if course.fault(week.town) is some(fault) { fail refusal(fault) }
+  course = sent.admit(week.town) catch fault { fail refusal(fault) }
 
   // Sending a course twice does no harm, and a key that was kept for each try could fill memory.
   database.write(request, rules.caller(player).ignore_idempotency_key(), (state, tx) => {

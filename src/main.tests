@@ -10,10 +10,10 @@ import server/scenarios {
 import server/two_worlds
 import ./advice { Advice }
 import ./course { Course, Route }
-import ./geometry { Coordinate, Segment }
+import ./geometry { Coordinate, Point, Segment }
 import ./samples {
   across_low_road, at, example_course, example_town, example_town_json, far_route, high_route,
-  ladder, ladder_with_sights, one_barrier_course, six_crossings, the_u,
+  ladder, ladder_with_sights, one_barrier_course, plaza, six_crossings, the_u, with_landmarks_at,
 }
 import ./town { BarrierLength, Town }
 
@@ -552,6 +552,124 @@ test "an old measurement shows no advice, and a course that was waiting gets it"
     advice = advice_of(bo, town, 0)
     expect totals(bo, town) == [some(139_184)] and advice.closed_cm == 143_729 and advice.fits
     expect advice.openings.map(it => (it.streets, it.saves_cm)) == [(["Chapel Hill"], 4545)]
+  })
+}
+
+fn bare(route: Route) -> Course { Course { route, barriers: [] } }
+
+fn post_the_u(landmarks: [Point]) -> Text { post_town(with_landmarks_at(the_u(), landmarks)) }
+
+// Enters a route that's in order, and returns it as the reply has it.
+fn enter(player: TestClient, town: Str, route: Route) -> Route {
+  reply = player.put("{town}/course", json.encode(bare(route)))
+  expect reply.status() == 200
+  json.decode<Course>(reply.json_at("course")).route
+}
+
+// The far route, with one more point on West Rd.
+fn far_route_by(point: Point) -> Route { far_route()[..1] + [point] + far_route()[1..] }
+
+test "a landmark that the route runs through is added, saved, drawn and measured" with scenarios {
+  with_server(() => {
+    landmark = at(500, 35_000)
+    (town, ann) = (post_the_u([landmark]), sign_up("ann"))
+    expect enter(ann, town, far_route()) == far_route_by(landmark)
+    kill()
+    start([])
+    expect ann.get("{town}/courses").json_at("items.0.course")
+      == json.encode(bare(far_route_by(landmark)))
+    expect ann.get("{town}/courses/2027-03-01/map.svg").body
+      .contains(`"500,-500 500,-35000 500,-60500 20500,-60500 20500,-500"`)
+    pass_a_night()
+    expect totals(ann, town) == [some(87_156)] and advice_of(ann, town, 0).closed_cm == 138_126
+  })
+}
+
+test "a landmark may be 100 cm from the route, and not 101" with scenarios {
+  with_server(() => {
+    (near, far, ann) =
+      (post_the_u([at(600, 35_000)]), post_the_u([at(601, 35_000)]), sign_up("ann"))
+    expect enter(ann, near, far_route()) == far_route_by(at(600, 35_000))
+    expect verdict(ann, far, bare(far_route())) == "422 missed_landmark route"
+    pass_a_night()
+    expect totals(ann, near) == [some(87_153)] and totals(ann, far).is_empty()
+  })
+}
+
+test "a landmark may be 100 cm from a slanted stretch, or past its end" with scenarios {
+  with_server(() => {
+    (ann, from, to) = (sign_up("ann"), at(1000, 1000), at(7000, 9000))
+    for landmark in [at(4081, 4941), at(7063, 9084)] {
+      town = post_town(plaza([from, to], [landmark]))
+      expect verdict(ann, town, bare([from, to])) == "422 missed_landmark route"
+    }
+
+    for (landmark, cm) in [(at(4080, 4940), 10_001), (at(7060, 9080), 10_200)] {
+      town = post_town(plaza([from, to], [landmark]))
+      expect enter(ann, town, [from, to]) == [from, landmark, to]
+      pass_a_night()
+      expect totals(ann, town) == [some(cm)]
+    }
+  })
+}
+
+test "landmarks are added in the route's order, and then in the town's" with scenarios {
+  with_server(() => {
+    (east, high, low, tied) =
+      (at(20_500, 35_000), at(450, 45_000), at(550, 15_000), at(450, 15_000))
+    (four, two) = (post_the_u([east, high, low, high]), post_the_u([low, tied]))
+    (ann, far) = (sign_up("ann"), far_route())
+    expect enter(ann, four, far) == [far[0], low, high, far[1], far[2], east, far[3]]
+    expect enter(ann, two, far) == [far[0], low, tied, far[1], far[2], far[3]]
+    pass_a_night()
+    expect totals(ann, four) == [some(107_198)] and totals(ann, two) == [some(47_288)]
+  })
+}
+
+test "a landmark goes on the first stretch that's near enough, unless it's listed" with scenarios {
+  with_server(() => {
+    (out, turn, back, landmark) = (at(1000, 1000), at(9000, 1000), at(1000, 1100), at(5000, 1060))
+    (town, ann, bo) =
+      (post_town(plaza([out, back], [landmark, turn])), sign_up("ann"), sign_up("bo"))
+    expect enter(ann, town, [out, turn, back]) == [out, landmark, turn, back]
+    expect enter(bo, town, [out, turn, landmark, back]) == [out, turn, landmark, back]
+    pass_a_night()
+    expect totals(ann, town) == [some(16_001)] and totals(bo, town) == [some(16_000)]
+  })
+}
+
+test "a landmark isn't added as a 201st point, and the earlier course stays" with scenarios {
+  with_server(() => {
+    landmark = at(500, 35_000)
+    (town, ann, repeats) = (post_the_u([landmark]), sign_up("ann"), List.filled(195, at(500, 500)))
+    entered = enter(ann, town, repeats + far_route())
+    expect entered.size == 200 and entered == repeats + far_route_by(landmark)
+
+    refused = ann.put("{town}/course", json.encode(bare([at(500, 500)] + repeats + far_route())))
+    expect refused.status() == 422 and refused.text_at("error") == "missed_landmark"
+    expect refused.text_at("message") == "route: it needs a point at the town's landmarks[0]"
+    pass_a_night()
+    expect ann.get("{town}/courses").json_at("items.0.course") == json.encode(bare(entered))
+    expect totals(ann, town) == [some(87_156)]
+  })
+}
+
+test "refusals keep their order, and count the points as they were sent" with scenarios {
+  with_server(() => {
+    (near, far, ann) =
+      (post_the_u([at(500, 35_000)]), post_the_u([at(601, 35_000)]), sign_up("ann"))
+    across_east_rd = Segment { from: at(20_000, 25_000), to: at(21_000, 25_000) }
+    blocked = Course { route: far_route(), barriers: [across_east_rd] }
+    expect verdict(ann, near, blocked) == "422 blocked route[2]"
+    expect verdict(ann, far, blocked) == "422 missed_landmark route"
+
+    town = each(near, far)
+    expect verdict(ann, town, Course { ..blocked, barriers: List.filled(7, across_east_rd) })
+      == "422 too_many_barriers barriers"
+    expect verdict(ann, town, Course { ..blocked, barriers: one_barrier_course().barriers })
+      == "422 barrier_too_long barriers[0]"
+    expect verdict(ann, town, bare([at(500, 501)] + far_route())) == "422 wrong_start route"
+    expect verdict(ann, town, bare(far_route() + [at(20_500, 501)])) == "422 wrong_finish route"
   })
 }
 
