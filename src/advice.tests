@@ -2,7 +2,7 @@ import random
 import ./course { Route }
 import ./measurement { measure }
 import ./model
-import ./samples { at, example_course, example_town, far_route, ladder, the_u }
+import ./samples { at, example_course, example_town, far_route, ladder, plaza, the_u }
 import ./town { BarrierCount, BarrierLength, Landmark, Street }
 
 fn bare(route: Route) -> Course { Course { route, barriers: [] } }
@@ -111,6 +111,51 @@ test "a player who follows their advice gets just what it said, and no more open
 
     measured = measure(town, closed)
     expect (measured.line.total_cm, measured.shortcuts) == (advice.closed_cm, advice.shortcuts_left)
+    expect on_course(town, closed) == Advice { ..advice, openings: [] }
+  }
+}
+
+test "advice can be followed with the points that were sent, though its gate crosses their line" {
+  // The route is sent just south of a thin wall, and its landmark draws it to the north.
+  route: Route = [at(500, 100), at(500, 960), at(9500, 960)]
+  town = Town {
+    ..plaza(route, [at(5000, 1060)]),
+    streets: [
+      Street { name: "South", west: 0, south: 0, east: 10_000, north: 990 },
+      Street { name: "North", west: 0, south: 991, east: 10_000, north: 2000 },
+      Street { name: "West", west: 0, south: 0, east: 4000, north: 2000 },
+      Street { name: "East", west: 4100, south: 0, east: 10_000, north: 2000 },
+    ],
+  }
+
+  advice = on_course(town, bare(route).admit(town))
+  closed = Course { route, barriers: advice.openings.map(opening => opening.barrier()) }
+  expect advice.fits and closed.fault(Town { ..town, landmarks: [] }) == :blocked_after(1)
+  expect measure(town, closed.admit(town)).line.total_cm == advice.closed_cm
+}
+
+test "a course that gains landmarks is measured by them, and its advice can be followed" (
+  seed: u32,
+) {
+  set_time_limit(120s)
+  var rng = random.new(seed)
+  world = if seed % 4 == 0 { model.random_world(edit rng) } else { model.random_grid(edit rng) }
+  route = world.random_detour(edit rng) else return
+  near = world.free_points().filter(point => model.stretch_near(point, route) is not none)
+  for _ in 0..10 {
+    landmarks = List.filled_by(1 + rng.below(3), _ => near[rng.below(near.size)])
+    town = Town { ..plaza(route, landmarks), streets: world.streets, max_barriers: 40 }
+    entered = Course { route, barriers: world.barriers }.admit(town) catch :blocked_after(_) {
+      continue
+    }
+
+    points = [town.start] + measure(town, entered).line.sections.map(section => section.to)
+    expect landmarks.all(landmark => points.has(landmark))
+
+    advice = on_course(town, entered)
+    barriers = world.barriers + advice.openings.map(it => it.barrier())
+    closed = Course { route, barriers }.admit(town)
+    expect advice.fits and measure(town, closed).line.total_cm == advice.closed_cm
     expect on_course(town, closed) == Advice { ..advice, openings: [] }
   }
 }

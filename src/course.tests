@@ -1,4 +1,7 @@
+import random
+import ./model
 import ./samples { across_low_road, at, high_route, ladder, ladder_with_sights, plaza }
+import ./town { Street }
 
 fn fault_of(route: Route, barriers: Barriers = []) -> Fault? {
   Course { route, barriers }.fault(ladder_with_sights())
@@ -95,4 +98,73 @@ test "a stretch that's blocked as it was sent may be clear by way of its landmar
   barriers: Barriers = [Segment { from: at(5000, 0), to: at(5000, 1000) }]
   expect admit_in_plaza([from, to], [], barriers) fails :blocked_after(0)
   expect admit_in_plaza([from, to], [landmark], barriers) == [from, landmark, to]
+}
+
+type Verdict = entered(List<Point>) | refused(Fault)
+
+fn verdict_on(course: Course, town: Town) -> Verdict {
+  entered = course.admit(town) catch fault { return :refused(fault) }
+  expect entered.barriers == course.barriers
+  :entered(entered.route)
+}
+
+fn model_verdict(route: Route, landmarks: [Point], is_clear: fn(Segment) -> Bool) -> Verdict {
+  if landmarks.find_where(at => model.stretch_near(at, route) is none) is some(far) {
+    return :refused(:misses_landmark(far))
+  }
+
+  places = model.route_by(landmarks, route)
+  if places.size > 200 and landmarks.find_where(at => not route.has(at)) is some(unlisted) {
+    return :refused(:misses_landmark(unlisted))
+  }
+
+  for i in 1..places.size {
+    (stretch, from) = places[i - 1]
+    if not is_clear(Segment { from, to: places[i].1 }) { return :refused(:blocked_after(stretch)) }
+  }
+
+  :entered(places.map(place => place.1))
+}
+
+test "a course is entered or refused as the model says, among blocks and barriers" (seed: u32) {
+  set_time_limit(120s)
+  var rng = random.new(seed)
+  world = if seed % 2 == 0 { model.random_world(edit rng) } else { model.random_grid(edit rng) }
+  walk = world.random_walk(edit rng) else return
+  (fences, free) = (world.fences(), world.free_points())
+  for _ in 0..20 {
+    var route =
+      List.filled(if rng.below(4) == 0 { 200 - walk.size - rng.below(4) } else { 0 }, walk[0])
+    route.extend(walk)
+    if rng.below(4) == 0 { route[rng.below(route.size)] = free[rng.below(free.size)] }
+    landmarks = List.filled_by(rng.below(6), _ => free[rng.below(free.size)])
+    town = Town { ..plaza(route, landmarks), streets: world.streets }
+    expect verdict_on(Course { route, barriers: world.barriers }, town)
+      == model_verdict(route, landmarks, stretch => world.allows(fences, stretch))
+  }
+}
+
+test "landmarks about 100 cm from a route of any size are added as the model says" (seed: u32) {
+  var rng = random.new(seed)
+  whole_map = Street { name: "Field", west: 0, south: 0, east: 1_000_000, north: 1_000_000 }
+  for width in [1, 10, 300, 10_000, 999_000] {
+    route =
+      List.filled_by(2 + rng.below(5), _ => at(500 + rng.below(width), 500 + rng.below(width)))
+    landmarks = List.filled_by(rng.below(13), _ => {
+      (i, part, angle) = (rng.below(route.size - 1), rng.below(5), rng.float() * 7.0)
+      (from, to) = (route[i], route[i + 1])
+      (x, y) = (100.0 * angle.cos(), 100.0 * angle.sin())
+      at(
+        from.x + (to.x - from.x) * part / 4 + x.round().to_int_clamped(-100, 100),
+        from.y + (to.y - from.y) * part / 4 + y.round().to_int_clamped(-100, 100),
+      )
+    })
+
+    // Without the ones that are too far, the rest show their order.
+    for listed in [landmarks, landmarks.filter(at => model.stretch_near(at, route) is not none)] {
+      town = Town { ..plaza(route, listed), streets: [whole_map] }
+      expect verdict_on(Course { route, barriers: [] }, town)
+        == model_verdict(route, listed, _ => true)
+    }
+  }
 }

@@ -284,3 +284,31 @@ pub fn World.random_detour(self, edit rng: random.Rng) -> List<Point>? {
 
   walk
 }
+
+// Finds the stretch's nearest part, which is `part / whole` of the way along, and measures to that.
+fn is_within_100_cm(point: Point, from: Point, to: Point) -> Bool {
+  (x, y) = (to.x - from.x, to.y - from.y)
+  whole = i128(max(x * x + y * y, 1))
+  part = i128(((point.x - from.x) * x + (point.y - from.y) * y).clamp(0, x * x + y * y))
+  (east, north) = (whole * (from.x - point.x) + part * x, whole * (from.y - point.y) + part * y)
+  east * east + north * north <= 100 * whole * 100 * whole
+}
+
+// The index of the first point of the first stretch that's near enough.
+pub fn stretch_near(point: Point, route: [Point]) -> Int? {
+  List.filled_by(route.size - 1, i => is_within_100_cm(point, route[i], route[i + 1])).find(true)
+}
+
+// The route's points and the landmarks that it gains, each with the stretch that it begins or is on.
+// Every landmark has to be near the route.
+pub fn route_by(landmarks: [Point], route: [Point]) -> List<(Int, Point)> {
+  // These sort by stretch, distance and the town's order.
+  var places = List.filled_by(route.size, i => ((i, 0.0, 0), route[i]))
+  for i, landmark in landmarks {
+    if route.has(landmark) or landmarks[..i].has(landmark) { continue }
+    stretch = stretch_near(landmark, route) else panic("it's too far")
+    places.push(((stretch, distance(route[stretch], landmark), i), landmark))
+  }
+
+  places.sorted_by(place => place.0).map(((order, point)) => (order.0, point))
+}
