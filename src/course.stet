@@ -3,6 +3,7 @@ import json { Json }
 import ./geometry { Point, Segment }
 import ./ground { Ground }
 import ./itinerary { are_between, joins, stops_before, stops_of, tours }
+import ./nearness { comes_near }
 import ./town { BarrierLength, most_barriers, Town }
 
 pub type Route = List<Point> where 2 <= it.size <= 200
@@ -43,6 +44,10 @@ pub fn Course.fault(self, town: Town) -> Fault? {
       and every earlier in @barriers[..i] { is_short_enough(earlier, town) }
   }
 
+  claim if result is some(:misses_landmark(i)) {
+    i < town.landmarks.size and not @route.has(town.landmarks[i].at)
+  }
+
   if @barriers.size > town.max_barriers { return :too_many_barriers }
   if town.longest_barrier_cm is some(limit)
       and @barriers.find_where(barrier => barrier.is_longer_than(limit)) is some(i) {
@@ -68,9 +73,40 @@ pub fn Course.fault(self, town: Town) -> Fault? {
 // How near to a landmark a route has to come.
 const near_enough_cm = 100
 
+// The points that were sent are all there, in order and as often, and any other is a landmark.
+spec fn only_adds_landmarks(points: [Point], sent: [Point], town: Town) -> Bool {
+  points.filter(point => sent.has(point)) == sent and every point in points {
+    sent.has(point) or any landmark in town.landmarks { landmark.at == point }
+  }
+}
+
 // Returns the course as it's entered, with a point for each landmark that its route only goes past.
 // A fault counts the route's points as they were sent.
 pub fn Course.admit(self, town: Town) -> Course {
+  claim if @fault(town) is none { succeeds and result == self }
+  claim if succeeds { result.fault(town) is none }
+  claim if succeeds {
+    only_adds_landmarks(result.route, @route, town) and result.barriers == @barriers
+  }
+
+  claim if succeeds {
+    every landmark in town.landmarks { comes_near(@route, 100, landmark.at) }
+  }
+
+  // The landmark that's named isn't listed. If any are too far, it's the first of those.
+  claim if fails :misses_landmark(i) {
+    i < town.landmarks.size
+      and not @route.has(town.landmarks[i].at)
+      and every j, landmark in town.landmarks {
+        comes_near(@route, 100, landmark.at)
+          or (i <= j and not comes_near(@route, 100, town.landmarks[i].at))
+      }
+  }
+
+  prove every point in @route { comes_near(@route, 100, point) } by {
+    nearness.comes_near_own_point(@route, 100, point)
+  }
+
   first_fault = @fault(town) else return self
   :misses_landmark(_) = first_fault else fail first_fault
   if town.landmarks.find_where(landmark => not goes_past(@route, landmark.at)) is some(i) {
@@ -88,6 +124,8 @@ pub fn Course.admit(self, town: Town) -> Course {
 }
 
 fn goes_past(route: Route, point: Point) -> Bool {
+  claim result == comes_near(route, 100, point)
+
   for i in 1..route.size {
     if Segment { from: route[i - 1], to: route[i] }.comes_within(near_enough_cm, point) {
       return true
@@ -99,14 +137,25 @@ fn goes_past(route: Route, point: Point) -> Bool {
 
 // Puts each landmark that the route doesn't list on the first stretch that's near enough.
 fn with_landmarks(route: Route, town: Town) -> List<Point> {
+  claim only_adds_landmarks(result, route, town)
+
   unlisted = town.landmarks.map(landmark => landmark.at).filter(at => not route.has(at))
   var points: List<Point> = [route[0]]
   for i in 1..route.size {
+    invariant points.filter(point => route.has(point)) == route[..i]
+    invariant every point in points { route.has(point) or unlisted.has(point) }
+
     (from, to) = (route[i - 1], route[i])
     passed = unlisted.filter(at => Segment { from, to }.comes_within(near_enough_cm, at))
 
     // The sort is stable, so a tie keeps the town's order.
-    for at in passed.sorted_by(at => from.toward(at).length_squared()) { points.push_unique(at) }
+    for at in passed.sorted_by(at => from.toward(at).length_squared()) {
+      invariant points.filter(point => route.has(point)) == route[..i]
+      invariant every point in points { route.has(point) or unlisted.has(point) }
+
+      points.push_unique(at)
+    }
+
     points.push(to)
   }
 

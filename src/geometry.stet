@@ -1,5 +1,6 @@
 // Points on a town's map, in whole centimeters east and north of its southwest corner.
 import json { Json }
+import ./nearness { has_part_within }
 
 pub const map_size = 1_000_000  // 10 km
 
@@ -32,6 +33,9 @@ pub fn Segment.is_longer_than(self, cm: Size) -> Bool {
 
 // Whether the segment's nearest part is at most `cm` from the point, with nothing rounded.
 pub fn Segment.comes_within(self, cm: Coordinate, point: Point) -> Bool {
+  claim result == has_part_within(self, cm, point)
+
+  proof nearness.nearest_part_decides(self, cm, point)
   (heading, offset) = (@from.toward(@to), @from.toward(point))
 
   // How far the point is along the segment, and to one side of it, each times the segment's length.

@@ -299,8 +299,8 @@ pub fn stretch_near(point: Point, route: [Point]) -> Int? {
   List.filled_by(route.size - 1, i => is_within_100_cm(point, route[i], route[i + 1])).find(true)
 }
 
-// The route's points and the landmarks that it gains, each with the stretch that it begins or is on.
-// Every landmark has to be near the route.
+// The route's points and the landmarks that it gains, each with the stretch that it begins or is
+// on. Every landmark has to be near the route.
 pub fn route_by(landmarks: [Point], route: [Point]) -> List<(Int, Point)> {
   // These sort by stretch, distance and the town's order.
   var places = List.filled_by(route.size, i => ((i, 0.0, 0), route[i]))
