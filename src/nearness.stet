@@ -68,7 +68,6 @@ proof fn straight_across(view: View, cm: Int) {
   }
 
   prove view.gap(view.ahead(), whole) == whole * (view.aside() * view.aside())
-  scales(whole, view.aside() * view.aside(), whole * cm * cm)
 }
 
 proof fn no_part_is_nearer(view: View, part: Int, whole: Int, cm: Int) {
@@ -77,15 +76,15 @@ proof fn no_part_is_nearer(view: View, part: Int, whole: Int, cm: Int) {
 
   (ahead, aside, squared, gap) =
     (view.ahead(), view.aside(), view.length_squared(), view.gap(part, whole))
+
+  // In each case, the gap is the nearest part's plus something that can't be negative.
   if ahead <= 0 {
     prove gap == whole * whole * view.gap(0, 1) + part * (part * squared - 2 * whole * ahead)
-    scales(whole * whole, view.gap(0, 1), cm * cm)
   } else if ahead >= squared {
     prove gap
       == whole * whole * view.gap(1, 1)
         + (whole - part) * (2 * whole * ahead - (whole + part) * squared)
     past_the_end(part, whole, ahead, squared)
-    scales(whole * whole, view.gap(1, 1), cm * cm)
   } else {
     along = part * squared - whole * ahead
     prove squared * gap == along * along + whole * whole * (aside * aside)
@@ -98,14 +97,10 @@ proof fn past_the_end(part: Int, whole: Int, ahead: Int, squared: Int) {
   claim (whole - part) * (2 * whole * ahead - (whole + part) * squared) >= 0
 }
 
-proof fn beside(squared: Int, gap: Int, along: Int, factor: Int, aside: Int, cm: Int) {
+proof fn beside(squared: Int, gap: Int, along: Int, factor: Int, aside_squared: Int, cm: Int) {
   require squared > 0 and factor > 0 and gap <= factor * cm * cm
-  require squared * gap == along * along + factor * aside
-  claim aside <= squared * cm * cm
-}
-
-proof fn scales(factor: Int, a: Int, b: Int) {
-  claim if factor > 0 { (factor * a <= factor * b) == (a <= b) }
+  require squared * gap == along * along + factor * aside_squared
+  claim aside_squared <= squared * cm * cm
 }
 
 pub proof fn comes_near_own_point(route: [Point], cm: Int, point: Point) {
