@@ -97,6 +97,34 @@ fn check_laps_are_cheap(edit rng: random.Rng) {
   if lapped.shortcuts.is_empty() { panic("the laps weren't skipped") }
 }
 
+// Twelve landmarks beside the route bring it to the most points that it may have.
+fn check_landmarks_are_added(api: web.Client) {
+  route = copy largest_route()[..188]
+  var landmarks = List<Landmark>(), expected = copy route
+  for i in reverse 0..12 {
+    (from, to) = (route[i], route[i + 1])
+    at = Point { x: (from.x + to.x) / 2 + 100, y: (from.y + to.y) / 2 + 100 }
+    landmarks.push(Landmark { name: "Post", at })
+    expected.insert(i + 1, at)
+  }
+
+  town = Town { ..largest_town(1500), finish: route[187], landmarks }
+  id = api.post_json<Posted>("/towns", json.encode(town)).id
+  began = Clock.monotonic()
+  _ = api.request("/towns/{id}/course", web.Request {
+    method: "PUT",
+    body: :json(json.encode(Course { ..largest_course(), route })),
+  })
+
+  Console.print("12 landmarks added in {Clock.monotonic() - began}")
+  course = Course { ..largest_course(), route: expected }
+  if api.get_json<Entries>("/towns/{id}/courses").items != [Entered { course }] {
+    panic("the landmarks weren't added")
+  }
+
+  if measurement.measure(town, course).shortcuts.is_empty() { panic("the laps weren't skipped") }
+}
+
 // Starts the server, and waits until it says that it's ready.
 fn start() -> exec.Child {
   program = settings.program("PROGRAM") else panic("PROGRAM isn't set")
@@ -125,6 +153,7 @@ fn main() {
   api.auth =
     web.bearer_from_secret(api.post_json<LoggedIn>("/login", json.encode(login)).token, url)
 
+  check_landmarks_are_added(api)
   for width in [1500, 16_000, spacing - 1] {
     (town, course, began) = (largest_town(width), largest_course(), Clock.monotonic())
     id = api.post_json<Posted>("/towns", json.encode(town)).id
