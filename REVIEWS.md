@@ -43,3 +43,53 @@ README.md or NOTES.md names each of these gaps, but each can hurt a player.
    one a night. Twelve accounts each entered a route along all 30 rows of a town of 60 very wide
    streets. Another player's two-point course, in another town, then waited 42 s for its measurement.
    By default, one address may make 600 accounts an hour.
+
+## 2027-01-08, a second look, where the review above didn't go
+
+**Two small bugs were found.** Neither changes a measured length.
+
+### Bugs
+1. **The order in which a player lists their barriers can decide who wins.**
+   - Input: the town has one street, (0, 0, 10000, 10000), a start at (1000, 1000), a finish at
+     (2700, 2700), no landmarks, a target of 2,600 cm and `max_barriers` 6. Barrier A is from
+     (1470, 1030) to (2670, 2630), and B is from (1530, 2170) to (2070, 1830). Ann enters the route
+     (1000, 1000), (1500, 2200), (2700, 2700) with the barriers A, B. Later that day, Bo enters the
+     same route with B, A.
+   - Right answer: it's the same course, so both have the same `turns`, and Ann ranks first as the
+     earlier entry. NOTES.md ranks by closeness, barriers, turns and time, and by nothing else.
+   - What it did: both measure 2,600 cm, but Bo has 1 turn and rank 1, and Ann has 2 turns and rank 2.
+     His runners follow the route. Hers go round the other side, by (1500, 1000) and (2700, 2600),
+     which is exactly as long. If they swap their lists, the result swaps too.
+   - It takes two shortest lines of just the same length, so it's rare. This input was built for it,
+     and reversing the barriers of 300 courses in a regular grid changed nothing. But in 3 of 2,470
+     random courses, a mirror image with its streets listed backward had a different `turns`.
+2. **A barrier that's a point can't be seen on the course's map.** In a town whose
+   `longest_barrier_cm` is 0, that's every barrier.
+   - Input: TICKET.md's U and its route, with `max_barriers` 40 and `longest_barrier_cm` 0. Close
+     Cross 1 with 19 barriers, each with `from` and `to` both (10500, y), for y = 10050, 10100 and so
+     on to 10950. After midnight, get `/towns/ID/courses/NIGHT/map.svg`.
+   - Right answer: red marks across Cross 1. README.md says that the map draws barriers red, and
+     these are accepted and do stop the runners, who take Cross 2 for 58,131 cm.
+   - What it did: Cross 1 looks wide open. The SVG has 19 red lines of no length, and librsvg draws
+     the very same pixels with them as without. One ordinary barrier in their place shows. There was
+     no browser here to try.
+
+### What was tried
+All of it went through the built server, with that process's clock moved on to pass midnight.
+- Shortcuts and the taut route, in 2,470 random courses. `route_cm` agreed with a new model in all
+  2,291 that the model could solve. The 950 shortcuts were clear, named only streets that the runners
+  touched, and never saved more than the whole difference. A mirror image of each course, at the
+  map's far corner, had the same total, `route_cm`, `closed_cm` and savings.
+- 144 random towns of 60 streets with the longest names, and courses with 40 barriers and up to 200
+  points. Every one got its measurement and its advice. The slowest took 17 s.
+- Maps as pictures. Pages of towns and standings, with another list's `from`, and with a page's last
+  player leaving. Repeated, unknown and missing fields, a town posted twice with one key, and players'
+  names that differ only in case or in how an accent is written.
+- On one core, during slow measurements: logging in, entering, leaving, three clean stops, a second
+  midnight, and a second server on the same data (it refuses to start). Nothing was lost or slow.
+- Handing over the measurer's role. Neither a player whose name is put in `MEASURER_NAME`, nor one
+  who takes a past measurer's name, gets the role.
+
+### For the owner to decide
+The three gaps above still stand. Bug 1 raises one more question, which NOTES.md doesn't answer:
+where several lines are equally short, whose turns count toward the ranking?
