@@ -450,6 +450,37 @@ test "each player's best qualifying course of the week is ranked" with scenarios
   })
 }
 
+test "players who list the same barriers in other orders are measured alike, and ranked by entry"
+    with scenarios {
+  with_server(() => {
+    // The lines round either side of these barriers are exactly as long as each other.
+    route: Route = [at(1000, 1000), at(1500, 2200), at(2700, 2700)]
+    a = Segment { from: at(1470, 1030), to: at(2670, 2630) }
+    b = Segment { from: at(1530, 2170), to: at(2070, 1830) }
+    (first, second) = each(([a, b], [b, a]), ([b, a], [a, b]))
+    swapped = [b, a].map(barrier => Segment { from: barrier.to, to: barrier.from })
+    town = post_town(Town { ..plaza(route, []), target_cm: 2600 })
+    entries: List<(TestClient, Course)> = [
+      (sign_up("ann"), Course { route, barriers: first }),
+      (sign_up("bo"), Course { route, barriers: second }),
+      (sign_up("cy"), Course { route, barriers: swapped }),
+    ]
+
+    for (player, course) in entries {
+      expect verdict(player, town, course) == "accepted"
+      wait(1s)
+    }
+
+    pass_a_night()
+    expect standings_of(town) == ["1 ann +0", "2 bo +0", "3 cy +0"]
+    measured = entries[0].0.get("{town}/courses").json_at("items.0.measurement")
+    for (player, course) in entries {
+      expect player.get("{town}/courses").json_at("items.0.measurement") == measured
+      expect player.get("{town}/courses").json_at("items.0.course") == json.encode(course)
+    }
+  })
+}
+
 test "a standing has the night, length, barriers and turns of its own course" with scenarios {
   with_server(() => {
     (town, ann) = (post_town(ladder()), sign_up("ann"))
