@@ -1,6 +1,6 @@
 import random
 import ./model
-import ./samples { across_low_road, at, high_route, ladder, ladder_with_sights }
+import ./samples { across_low_road, at, high_route, ladder, ladder_with_sights, plaza }
 import ./town { Landmark }
 
 fn points_of(tape: Tape) -> List<Point> {
@@ -111,5 +111,49 @@ test "a course has shortcuts exactly when runners beat its route, and each is re
     for i in 1..way.size {
       expect world.allows(fences, Segment { from: way[i - 1], to: way[i] })
     }
+  }
+}
+
+// The barriers in any order, and each from either end.
+fn relisted(edit rng: random.Rng, barriers: [Segment]) -> List<Segment> {
+  var listed = List<Segment>()
+  for Segment { from, to } in barriers {
+    listed.push(
+      if rng.below(2) == 0 { Segment { from, to } } else { Segment { from: to, to: from } }
+    )
+  }
+
+  rng.shuffle(edit listed)
+  listed
+}
+
+// A square's barriers are their own mirror image, so every way across it ties with another.
+fn course_with_ties(edit rng: random.Rng) -> (Town, Course) {
+  var barriers = List<Segment>()
+  for _ in 0..1 + rng.below(3) {
+    (x, y) = (1000 + 100 * rng.below(5), 1000 + 100 * rng.below(5))
+    (to_x, to_y) = if rng.below(2) == 0 { (y, x) } else { (x + 100 * rng.below(3), y - 100) }
+    barriers.push(Segment { from: at(x, y), to: at(to_x, to_y) })
+    barriers.push(Segment { from: at(y, x), to: at(to_y, to_x) })
+  }
+
+  route: List<Point> = [at(500, 500), at(500, 2000), at(2000, 2000)]
+  (plaza(route, []), Course { route, barriers: relisted(edit rng, barriers) })
+}
+
+test "a measurement and its advice are the same however the barriers are listed" (seed: u32) {
+  set_time_limit(120s)
+  var rng = random.new(seed)
+  grid = model.random_grid(edit rng)
+  (town, course) = if seed % 2 == 0 {
+    course_with_ties(edit rng)
+  } else {
+    random_course(edit rng, grid) else return
+  }
+
+  measured = Survey(town, course).advised().measured
+  for _ in 0..4 {
+    same_course = Course { ..course, barriers: relisted(edit rng, course.barriers) }
+    expect Survey(town, same_course).advised().measured == measured
   }
 }
