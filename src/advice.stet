@@ -74,3 +74,10 @@ fn would_be_accepted(town: Town, course: Course, barriers: List<Segment>) -> Boo
     else => panic("a gate blocks the route")
   }
 }
+
+// A course gets the same advice however its barriers are listed.
+pub proof fn listing_is_ignored(town: Town, a: Course, b: Course) {
+  require a.route == b.route and ground.are_same_barriers(a.barriers, b.barriers)
+  require a.fault(town) is none and b.fault(town) is none
+  claim if on_course(town, a) returns x and on_course(town, b) returns y { x == y }
+}

@@ -35,6 +35,17 @@ pub fn Ground.new(streets: [Street], barriers: [Segment]) -> Ground {
   }
 }
 
+spec fn joins_same_ends(a: Segment, b: Segment) -> Bool {
+  (a.from == b.from and a.to == b.to) or (a.from == b.to and a.to == b.from)
+}
+
+// Each barrier is in both lists as often, from one end or the other.
+pub spec fn are_same_barriers(a: [Segment], b: [Segment]) -> Bool {
+  every barrier: Segment {
+    a.count(it => joins_same_ends(it, barrier)) == b.count(it => joins_same_ends(it, barrier))
+  }
+}
+
 pub fn Ground.is_clear(self, stretch: Segment) -> Bool {
   @obstacles.all(obstacle => obstacle.lets_pass(stretch))
 }

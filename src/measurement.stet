@@ -167,3 +167,10 @@ fn confirm_legal(line: Tape, streets: [Street], barriers: [Segment]) {
     proof legality.clear_is_legal(ground, streets, barriers, section.stretch())
   }
 }
+
+// A course gets the same measurement however its barriers are listed.
+pub proof fn listing_is_ignored(town: Town, a: Course, b: Course) {
+  require a.route == b.route and ground.are_same_barriers(a.barriers, b.barriers)
+  require a.fault(town) is none and b.fault(town) is none
+  claim if measure(town, a) returns x and measure(town, b) returns y { x == y }
+}
