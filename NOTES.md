@@ -31,6 +31,7 @@
 15. A course that's in order and lists every landmark is entered unchanged.
 16. None of my points is moved, dropped or reordered, and only landmarks are added.
 17. A route that stays more than 100 cm from a landmark is never accepted.
+18. Neither the order of my barriers nor that of their ends changes my measurement or my rank.
 
 ## Other rules
 - Courses are measured at midnight UTC, and a town is open for the seven midnights after it's posted.
@@ -101,6 +102,8 @@
   waiting gets advice.
 - Advice that fails shows null, like an old measurement's, and isn't tried again.
 - A turn is any change in the measured line's direction, however slight.
+- A saved measurement is never worked out again. So where lines tie, one from an earlier version may
+  have another line, and other turns, than the same course gets today.
 - Closeness decides the ranking, to the centimeter. Then come fewer barriers, fewer turns, and the
   earlier entry.
 - A later course never replaces a player's better one. Courses that tie in everything, even the

@@ -80,4 +80,13 @@ pub proof fn listing_is_ignored(town: Town, a: Course, b: Course) {
   require a.route == b.route and ground.are_same_barriers(a.barriers, b.barriers)
   require a.fault(town) is none and b.fault(town) is none
   claim if on_course(town, a) returns x and on_course(town, b) returns y { x == y }
+
+  ground.listing_is_ignored(town.streets, a.barriers, b.barriers)
+  if on_course(town, a) returns x and on_course(town, b) returns y {
+    prove x.openings == y.openings
+    prove ground.are_same_barriers(x.closed_barriers(a), y.closed_barriers(b))
+    ground.listing_is_ignored(town.streets, x.closed_barriers(a), y.closed_barriers(b))
+    prove x.closed_cm == y.closed_cm and x.shortcuts_left == y.shortcuts_left
+    prove x.fits == y.fits
+  }
 }

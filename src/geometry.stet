@@ -13,6 +13,11 @@ pub Point is Json
 pub data Segment { from: Point, to: Point }
 pub Segment is Json
 
+// The same segment from its west end, or if it runs north-south, from its south end.
+pub fn Segment.eastward(self) -> Segment {
+  if (@from.x, @from.y) <= (@to.x, @to.y) { self } else { Segment { from: @to, to: @from } }
+}
+
 pub type Offset = Int where -map_size <= it <= map_size
 
 pub data Vector { x: Offset, y: Offset }

@@ -12,7 +12,7 @@ pub spec fn Ground.accounts_for(self, streets: [Street], x: Int, y: Int) -> Bool
 
 // Each barrier is an obstacle, and so is each square centimeter of the map that isn't street.
 pub spec fn Ground.stands_for(self, streets: [Street], barriers: [Segment]) -> Bool {
-  (every barrier in barriers { @obstacles.has(:barrier(barrier)) })
+  (every barrier in barriers { @obstacles.has(:barrier(barrier.eastward())) })
     and every x: Coordinate, y: Coordinate { @accounts_for(streets, x, y) }
 }
 
@@ -21,7 +21,7 @@ pub spec fn Ground.has_only(self, streets: [Street], barriers: [Segment]) -> Boo
   every obstacle in @obstacles {
     match obstacle {
       :block(block) => block.is_off(streets)
-      :barrier(barrier) => barriers.has(barrier)
+      :barrier(barrier) => any sent in barriers { sent.eastward() == barrier }
     }
   }
 }
@@ -31,8 +31,15 @@ pub fn Ground.new(streets: [Street], barriers: [Segment]) -> Ground {
 
   Ground {
     obstacles: blocks_between(streets).map(block => Obstacle.block(block))
-      + barriers.map(barrier => Obstacle.barrier(barrier)),
+      + in_map_order(barriers).map(barrier => Obstacle.barrier(barrier)),
   }
+}
+
+// The obstacles' order decides between lines that are equally short, so it mustn't be the player's.
+fn in_map_order(barriers: [Segment]) -> List<Segment> {
+  barriers
+    .map(barrier => barrier.eastward())
+    .sorted_by(it => (it.from.x, it.from.y, it.to.x, it.to.y))
 }
 
 spec fn joins_same_ends(a: Segment, b: Segment) -> Bool {
@@ -44,6 +51,19 @@ pub spec fn are_same_barriers(a: [Segment], b: [Segment]) -> Bool {
   every barrier: Segment {
     a.count(it => joins_same_ends(it, barrier)) == b.count(it => joins_same_ends(it, barrier))
   }
+}
+
+pub proof fn listing_is_ignored(streets: [Street], a: [Segment], b: [Segment]) {
+  require are_same_barriers(a, b)
+  claim identical(Ground(streets, a), Ground(streets, b))
+
+  prove is_permutation(a.map(it => it.eastward()), b.map(it => it.eastward()))
+
+  permutation_sorted(
+    in_map_order(a),
+    in_map_order(b),
+    (p, q) => (p.from.x, p.from.y, p.to.x, p.to.y) < (q.from.x, q.from.y, q.to.x, q.to.y),
+  )
 }
 
 pub fn Ground.is_clear(self, stretch: Segment) -> Bool {

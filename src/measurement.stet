@@ -172,5 +172,7 @@ fn confirm_legal(line: Tape, streets: [Street], barriers: [Segment]) {
 pub proof fn listing_is_ignored(town: Town, a: Course, b: Course) {
   require a.route == b.route and ground.are_same_barriers(a.barriers, b.barriers)
   require a.fault(town) is none and b.fault(town) is none
-  claim if measure(town, a) returns x and measure(town, b) returns y { x == y }
+  claim if measure(town, a) returns x and measure(town, b) returns y { x == y } by {
+    ground.listing_is_ignored(town.streets, a.barriers, b.barriers)
+  }
 }
