@@ -15,7 +15,7 @@ import ./samples {
   across_low_road, at, example_course, example_town, example_town_json, far_route, high_route,
   ladder, ladder_with_sights, one_barrier_course, plaza, six_crossings, the_u, with_landmarks_at,
 }
-import ./town { BarrierLength, Town }
+import ./town { BarrierLength, Street, Town }
 
 fn with_server(scenario: fn()) {
   scenarios.run(
@@ -678,10 +678,80 @@ test "a landmark isn't added as a 201st point, and the earlier course stays" wit
 
     refused = ann.put("{town}/course", json.encode(bare([at(500, 500)] + repeats + far_route())))
     expect refused.status() == 422 and refused.text_at("error") == "missed_landmark"
-    expect refused.text_at("message") == "route: it needs a point at the town's landmarks[0]"
+    expect refused.text_at("message")
+      == "route: adding the town's landmarks[0], and any others that it doesn't list, would make more than 200 points"
     pass_a_night()
     expect ann.get("{town}/courses").json_at("items.0.course") == json.encode(bare(entered))
     expect totals(ann, town) == [some(87_156)]
+  })
+}
+
+// Enters a course that has a fault, and returns the refusal's code and its message.
+fn refusal_of(player: TestClient, town: Str, course: Course) -> Text {
+  reply = player.put("{town}/course", json.encode(course))
+  expect reply.status() == 422 and reply.text_at("message").starts_with(reply.text_at("field"))
+  "{reply.text_at("error")} {reply.text_at("message")}"
+}
+
+fn blocked_by_bending_to(landmark: Size) -> Text {
+  "blocked route[0]: bending to the town's landmarks[{landmark}] blocks the way to the next point, so list that landmark, with points that lead the route to and from it"
+}
+
+test "a stretch that bends into a curb is refused with its landmark, and can be led there"
+    with scenarios {
+  with_server(() => {
+    (ann, west, east) = (sign_up("ann"), at(500, 500), at(19_500, 1500))
+    streets: List<Street> = [
+      Street { name: "Low", west: 0, south: 0, east: 11_000, north: 1000 },
+      Street { name: "Step", west: 9000, south: 0, east: 11_000, north: 2000 },
+      Street { name: "High", west: 9000, south: 1000, east: 20_000, north: 2000 },
+    ]
+
+    landmarks = [at(18_000, 1420), at(15_000, 1200)]
+    town = post_town(Town { ..plaza([west, east], landmarks), streets })
+    backward = post_town(Town { ..plaza([east, west], landmarks), streets })
+    expect refusal_of(ann, town, bare([west, east])) == blocked_by_bending_to(1)
+    expect refusal_of(ann, backward, bare([east, west])) == blocked_by_bending_to(1)
+
+    expect verdict(ann, town, bare([west, at(10_000, 1000), landmarks[1], east])) == "accepted"
+    pass_a_night()
+    expect totals(ann, town) == [some(19_027)]
+  })
+}
+
+test "a landmark that's added across a barrier is named, and can be listed on the way back"
+    with scenarios {
+  with_server(() => {
+    route: Route = [at(1000, 1000), at(9000, 1000), at(9000, 1080), at(1000, 1080)]
+    landmark = at(5000, 1080)
+    (town, ann) = (post_town(plaza(route, [landmark])), sign_up("ann"))
+    course = Course { route, barriers: [Segment { from: at(4000, 1040), to: at(6000, 1040) }] }
+    expect refusal_of(ann, town, course) == blocked_by_bending_to(0)
+
+    listed = Course { ..course, route: route[..3] + [landmark] + route[3..] }
+    expect verdict(ann, town, listed) == "accepted"
+    pass_a_night()
+    expect totals(ann, town) == [some(8000)]
+  })
+}
+
+test "the first landmark at a spot is named, unless the stretch is blocked as it was sent"
+    with scenarios {
+  with_server(() => {
+    (town, ann) = (post_the_u([at(500, 15_000), at(600, 35_000), at(600, 35_000)]), sign_up("ann"))
+    beside = Segment { from: at(600, 35_000), to: at(900, 35_000) }
+    across = Segment { from: at(0, 25_000), to: at(1000, 25_000) }
+    expect refusal_of(ann, town, Course { route: far_route(), barriers: [beside] })
+      == blocked_by_bending_to(1)
+    expect refusal_of(ann, town, Course { route: far_route(), barriers: [across] })
+      == "blocked route[0]: the way to the next point is within 30 cm of a curb or a barrier"
+  })
+}
+
+test "a route that misses a landmark is told how near it has to come" with scenarios {
+  with_server(() => {
+    expect refusal_of(sign_up("ann"), post_the_u([at(601, 35_000)]), bare(far_route()))
+      == "missed_landmark route: it has to come within 100 cm of the town's landmarks[0]"
   })
 }
 
