@@ -28,6 +28,12 @@ pub spec fn is_short_enough(barrier: Segment, town: Town) -> Bool {
   (to.x - from.x) * (to.x - from.x) + (to.y - from.y) * (to.y - from.y) <= limit * limit
 }
 
+// Whether the stretch from this point of the route to the next keeps clear of curbs and barriers.
+spec fn Course.is_clear_after(self, i: Int, town: Town) -> Bool {
+  0 <= i < @route.size - 1
+    and Ground(town.streets, @barriers).is_clear(Segment { from: @route[i], to: @route[i + 1] })
+}
+
 // A course with no fault can always be measured, since its own route is one way round.
 pub fn Course.fault(self, town: Town) -> Fault? {
   claim if result is none { @barriers.size <= town.max_barriers and tours(@route, town) }
@@ -102,6 +108,10 @@ pub fn Course.admit(self, town: Town) -> Course {
           or (i <= j and not comes_near(@route, 100, town.landmarks[i].at))
       }
   }
+
+  // A refusal is true of the route as it was sent, which is where its player will look.
+  claim if fails :misses_landmark(i) { not comes_near(@route, 100, town.landmarks[i].at) }
+  claim if fails :blocked_after(i) { i < @route.size - 1 and not @is_clear_after(i, town) }
 
   prove every point in @route { comes_near(@route, 100, point) } by {
     nearness.comes_near_own_point(@route, 100, point)
