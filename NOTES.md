@@ -1,12 +1,7 @@
 # Notes
 
 ## Open questions
-- A route may be clear as it was sent, and yet be blocked once it bends to an added landmark, such as
-  one behind a barrier. It gets 422 `blocked`, since it may not be possible to measure it (rule 5).
-  No later stretch is tried for that landmark. Is that right?
-- The reverse is accepted: a stretch that's blocked as it was sent, but clear by way of its added
-  landmarks. Advice only keeps clear of the saved route, so refusing it would break rule 12 for a
-  player who sends the same points again. Is that right?
+None.
 
 ## What must always hold
 1. A course that's shorter than the target never qualifies, however close it comes.
@@ -32,6 +27,7 @@
 16. None of my points is moved, dropped or reordered, and only landmarks are added.
 17. A route that stays more than 100 cm from a landmark is never accepted.
 18. Neither the order of my barriers nor that of their ends changes my measurement or my rank.
+19. The reason that I'm given for a refusal is true of the course as I sent it.
 
 ## Other rules
 - Courses are measured at midnight UTC, and a town is open for the seven midnights after it's posted.
@@ -58,7 +54,11 @@
 - Runners keep 30 cm from curbs and barriers. That's measured north, south, east and west, so the
   margin has square corners, and is up to 42 cm on a diagonal. Runners fit through a gap of 60 cm.
 - A route, with its added points, has to keep that same distance from curbs and from its own
-  barriers. One that doesn't is refused at once, and costs no measurement.
+  barriers, whether or not the one that was sent does. One that doesn't is refused at once, and costs
+  no measurement. No later stretch is tried for a landmark.
+- If the stretch at fault is clear as it was sent, `blocked` names the landmark that its first blocked
+  piece leads to, or the one that it leaves if it ends at the player's own point. Of landmarks at the
+  same spot, that's the town's first.
 - A barrier is a straight line. Its length is the distance between its ends, unrounded, whether or
   not all of it is on the street. It may be exactly as long as the town's `longest_barrier_cm`.
 - That limit is a whole number from 0 to 1,500,000, and is 2,500 if it's left out or null. Any other

@@ -145,7 +145,9 @@ test "a course that gains landmarks is measured by them, and its advice can be f
   for _ in 0..10 {
     landmarks = List.filled_by(1 + rng.below(3), _ => near[rng.below(near.size)])
     town = Town { ..plaza(route, landmarks), streets: world.streets, max_barriers: 40 }
-    entered = Course { route, barriers: world.barriers }.admit(town) catch :blocked_after(_) {
+    entered = Course { route, barriers: world.barriers }.admit(
+      town
+    ) catch :blocked_by_bending(_, _) {
       continue
     }
 

@@ -19,7 +19,9 @@ pub type Fault =
   | wrong_start
   | wrong_finish
   | misses_landmark(Size)
+  | no_room_for_landmark(Size)
   | blocked_after(Size)
+  | blocked_by_bending(after: Size, landmark: Size)
 
 // By Pythagoras, with nothing rounded.
 pub spec fn is_short_enough(barrier: Segment, town: Town) -> Bool {
@@ -32,6 +34,10 @@ pub spec fn is_short_enough(barrier: Segment, town: Town) -> Bool {
 spec fn Course.is_clear_after(self, i: Int, town: Town) -> Bool {
   0 <= i < @route.size - 1
     and Ground(town.streets, @barriers).is_clear(Segment { from: @route[i], to: @route[i + 1] })
+}
+
+spec fn Course.leaves_out(self, landmark: Int, town: Town) -> Bool {
+  0 <= landmark < town.landmarks.size and not @route.has(town.landmarks[landmark].at)
 }
 
 // A course with no fault can always be measured, since its own route is one way round.
@@ -50,9 +56,12 @@ pub fn Course.fault(self, town: Town) -> Fault? {
       and every earlier in @barriers[..i] { is_short_enough(earlier, town) }
   }
 
-  claim if result is some(:misses_landmark(i)) {
-    i < town.landmarks.size and not @route.has(town.landmarks[i].at)
+  claim if result is some(:misses_landmark(i)) { @leaves_out(i, town) }
+  claim if result is some(:blocked_after(i)) {
+    i < @route.size - 1 and not @is_clear_after(i, town)
   }
+
+  claim result is not some(:no_room_for_landmark(_) | :blocked_by_bending(_, _))
 
   if @barriers.size > town.max_barriers { return :too_many_barriers }
   if town.longest_barrier_cm is some(limit)
@@ -99,38 +108,53 @@ pub fn Course.admit(self, town: Town) -> Course {
     every landmark in town.landmarks { comes_near(@route, 100, landmark.at) }
   }
 
-  // The landmark that's named isn't listed. If any are too far, it's the first of those.
+  // A refusal is true of the route as it was sent, which is where its player will look.
   claim if fails :misses_landmark(i) {
-    i < town.landmarks.size
-      and not @route.has(town.landmarks[i].at)
-      and every j, landmark in town.landmarks {
-        comes_near(@route, 100, landmark.at)
-          or (i <= j and not comes_near(@route, 100, town.landmarks[i].at))
-      }
+    @leaves_out(i, town)
+      and not comes_near(@route, 100, town.landmarks[i].at)
+      and every earlier in town.landmarks[..i] { comes_near(@route, 100, earlier.at) }
   }
 
-  // A refusal is true of the route as it was sent, which is where its player will look.
-  claim if fails :misses_landmark(i) { not comes_near(@route, 100, town.landmarks[i].at) }
+  claim if fails :no_room_for_landmark(i) {
+    @leaves_out(i, town)
+      and every landmark in town.landmarks { comes_near(@route, 100, landmark.at) }
+  }
+
   claim if fails :blocked_after(i) { i < @route.size - 1 and not @is_clear_after(i, town) }
+  claim if fails :blocked_by_bending(i, landmark) {
+    @is_clear_after(i, town) and @leaves_out(landmark, town)
+  }
 
   prove every point in @route { comes_near(@route, 100, point) } by {
     nearness.comes_near_own_point(@route, 100, point)
   }
 
   first_fault = @fault(town) else return self
-  :misses_landmark(_) = first_fault else fail first_fault
+  :misses_landmark(unlisted) = first_fault else fail first_fault
   if town.landmarks.find_where(landmark => not goes_past(@route, landmark.at)) is some(i) {
     fail Fault.misses_landmark(i)
   }
 
-  route = Route.of(with_landmarks(@route, town)) else fail first_fault
+  route = Route.of(with_landmarks(@route, town)) else fail Fault.no_room_for_landmark(unlisted)
 
   // This is the route that's measured, and that advice keeps clear of. So it's the one that mustn't
   // be blocked, whether or not the one that was sent is.
   entered = Course { ..self, route }
   fault = entered.fault(town) else return entered
   :blocked_after(i) = fault else panic("every landmark is listed, and the ends are the same")
-  fail Fault.blocked_after(route[1..i + 1].count(point => @route.has(point)))
+  stretch = route[1..i + 1].count(point => @route.has(point))
+  fail @blame(town, stretch, Segment { from: route[i], to: route[i + 1] })
+}
+
+// Says why a piece of this stretch is blocked, once the stretch has its added landmarks.
+fn Course.blame(self, town: Town, stretch: Size, piece: Segment) -> Fault {
+  as_sent = Segment { from: @route[stretch], to: @route[stretch + 1] }
+  if not Ground(town.streets, @barriers).is_clear(as_sent) { return :blocked_after(stretch) }
+
+  bend = [piece.to, piece.from].first_where(point => not @route.has(point))
+  landmark = town.landmarks.find_where(it => some(it.at) == bend)
+    else panic("a piece with no added landmark is the stretch as it was sent")
+  :blocked_by_bending(after: stretch, landmark: landmark)
 }
 
 fn goes_past(route: Route, point: Point) -> Bool {

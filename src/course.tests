@@ -82,7 +82,7 @@ test "a landmark that's too far is named before one that there's no room for" {
   (from, to, near, far) = (at(1000, 1000), at(9000, 1000), at(5000, 1000), at(5000, 5000))
   route: Route = List.filled(each(198, 199), from) + [to]
   expect admit_in_plaza(route, [to, near, far, at(6000, 6000)]) fails :misses_landmark(2)
-  expect admit_in_plaza(route, [to, near, at(4000, 1000)]) fails :misses_landmark(1)
+  expect admit_in_plaza(route, [to, near, at(4000, 1000)]) fails :no_room_for_landmark(1)
 }
 
 test "a landmark that's walled in by barriers is refused, though the route goes past it" {
@@ -90,7 +90,10 @@ test "a landmark that's walled in by barriers is refused, though the route goes 
   corners = [at(4950, 1050), at(5050, 1050), at(5050, 1150), at(4950, 1150)]
   walls: Barriers = List.filled_by(4, i => Segment { from: corners[i], to: corners[(i + 1) % 4] })
   expect admit_in_plaza(route, [], walls) == route
-  expect admit_in_plaza(route, [at(1000, 700), at(5000, 1100)], walls) fails :blocked_after(1)
+  expect admit_in_plaza(route, [at(1000, 700), at(5000, 1100)], walls) fails :blocked_by_bending(
+    1,
+    1,
+  )
 }
 
 test "a stretch that's blocked as it was sent may be clear by way of its landmark" {
@@ -98,6 +101,19 @@ test "a stretch that's blocked as it was sent may be clear by way of its landmar
   barriers: Barriers = [Segment { from: at(5000, 0), to: at(5000, 1000) }]
   expect admit_in_plaza([from, to], [], barriers) fails :blocked_after(0)
   expect admit_in_plaza([from, to], [landmark], barriers) == [from, landmark, to]
+}
+
+test "a piece between two added landmarks is blamed on the one that it leads to" {
+  (west, east, landmarks) = (at(1000, 1000), at(9000, 1000), [at(6000, 1100), at(4000, 1100)])
+  barriers: Barriers = [Segment { from: at(5000, 1100), to: at(5000, 2000) }]
+  expect admit_in_plaza([west, east], landmarks, barriers) fails :blocked_by_bending(0, 0)
+  expect admit_in_plaza([east, west], landmarks, barriers) fails :blocked_by_bending(0, 1)
+}
+
+test "a piece that ends at a listed landmark is blamed on the added one that it leaves" {
+  (west, east, added) = (at(1000, 1000), at(9000, 1000), at(4000, 1100))
+  barriers: Barriers = [Segment { from: at(5000, 1100), to: at(5000, 2000) }]
+  expect admit_in_plaza([west, east], [east, added], barriers) fails :blocked_by_bending(0, 1)
 }
 
 type Verdict = entered(List<Point>) | refused(Fault)
@@ -115,12 +131,19 @@ fn model_verdict(route: Route, landmarks: [Point], is_clear: fn(Segment) -> Bool
 
   places = model.route_by(landmarks, route)
   if places.size > 200 and landmarks.find_where(at => not route.has(at)) is some(unlisted) {
-    return :refused(:misses_landmark(unlisted))
+    return :refused(:no_room_for_landmark(unlisted))
   }
 
   for i in 1..places.size {
-    (stretch, from) = places[i - 1]
-    if not is_clear(Segment { from, to: places[i].1 }) { return :refused(:blocked_after(stretch)) }
+    ((stretch, from), (next_stretch, to)) = (places[i - 1], places[i])
+    if is_clear(Segment { from, to }) { continue }
+    if not is_clear(Segment { from: route[stretch], to: route[stretch + 1] }) {
+      return :refused(:blocked_after(stretch))
+    }
+
+    // Each of the player's own points begins a new stretch.
+    named = landmarks.find(if next_stretch == stretch { to } else { from }) else panic("it bends")
+    return :refused(:blocked_by_bending(stretch, named))
   }
 
   :entered(places.map(place => place.1))

@@ -36,13 +36,33 @@ fn refusal(fault: Fault) -> error.Error {
     :wrong_finish => ("route", error.new(422, "it has to end at the finish", code: "wrong_finish"))
     :misses_landmark(i) => (
       "route",
-      error.new(422, "it needs a point at the town's landmarks[{i}]", code: "missed_landmark"),
+      error.new(
+        422,
+        "it has to come within 100 cm of the town's landmarks[{i}]",
+        code: "missed_landmark",
+      ),
+    )
+    :no_room_for_landmark(i) => (
+      "route",
+      error.new(
+        422,
+        "adding the town's landmarks[{i}], and any others that it doesn't list, would make more than 200 points",
+        code: "missed_landmark",
+      ),
     )
     :blocked_after(i) => (
       "route[{i}]",
       error.new(
         422,
         "the way to the next point is within 30 cm of a curb or a barrier",
+        code: "blocked",
+      ),
+    )
+    :blocked_by_bending(i, landmark) => (
+      "route[{i}]",
+      error.new(
+        422,
+        "bending to the town's landmarks[{landmark}] blocks the way to the next point, so list that landmark, with points that lead the route to and from it",
         code: "blocked",
       ),
     )
