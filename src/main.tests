@@ -11,6 +11,7 @@ import server/two_worlds
 import ./advice { Advice }
 import ./course { Course, Route }
 import ./geometry { Coordinate, Point, Segment }
+import ./picture { shows_barrier }
 import ./samples {
   across_low_road, at, example_course, example_town, example_town_json, far_route, high_route,
   ladder, ladder_with_sights, one_barrier_course, plaza, six_crossings, the_u, with_landmarks_at,
@@ -854,6 +855,30 @@ test "a course's map draws its openings, and its caption counts them if there ar
 
       course = Course { ..course, barriers: course.barriers + gates.first_items(4) }
     }
+  })
+}
+
+test "barriers that are points close a street, and show on the map before and after midnight"
+    with scenarios {
+  with_server(() => {
+    town = post_town(Town { ..the_u(), max_barriers: 40, longest_barrier_cm: 0 })
+    points = List.filled_by(19, i => at(10_500, 10_050 + 50 * i))
+    (ann, barriers) = (sign_up("ann"), points.map(point => Segment { from: point, to: point }))
+    expect verdict(ann, town, Course { route: far_route(), barriers }) == "accepted"
+    for total in [none, some(58_131)] {
+      map = ann.get("{town}/courses/2027-03-01/map.svg").body
+      expect totals(ann, town) == [total] and barriers.all(barrier => shows_barrier(map, barrier))
+      pass_a_night()
+    }
+  })
+}
+
+test "a barrier of 1 cm shows as plainly as a point" with scenarios {
+  with_server(() => {
+    (town, ann) = (post_town(Town { ..the_u(), longest_barrier_cm: 2500 }), sign_up("ann"))
+    barrier = Segment { from: at(10_500, 10_500), to: at(each(10_500, 10_501), 10_500) }
+    expect verdict(ann, town, Course { route: far_route(), barriers: [barrier] }) == "accepted"
+    expect shows_barrier(ann.get("{town}/courses/2027-03-01/map.svg").body, barrier)
   })
 }
 
