@@ -101,6 +101,9 @@ None.
 - A measurement that was saved before there was advice shows `advice` null. A course that was still
   waiting gets advice.
 - Advice that fails shows null, like an old measurement's, and isn't tried again.
+- A map draws barriers over everything else. One that's too short to see is a small red square,
+  which may cover more than the barrier does. The map ends a little past the streets, whatever
+  barriers lie beyond.
 - A turn is any change in the measured line's direction, however slight.
 - A saved measurement is never worked out again. So where lines tie, one from an earlier version may
   have another line, and other turns, than the same course gets today.

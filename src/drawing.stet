@@ -1,7 +1,7 @@
 // Draws a town as an SVG map, with north at the top.
 import markup
 import ./course { Course }
-import ./geometry { map_size, Point }
+import ./geometry { map_size, Point, Segment }
 import ./measurement { Measurement }
 import ./openings { Opening }
 import ./town { Name, Street, Town }
@@ -26,6 +26,17 @@ fn Sheet.line(self, points: [Point], color: Str, pens: Int, is_dashed: Bool = fa
   dashes = if is_dashed { "{3 * @pen} {3 * @pen}" } else { "none" }
   """
     <polyline points="{path}" fill="none" stroke="{color}" stroke-width="{pens * @pen}" stroke-dasharray="{dashes}" stroke-linejoin="round"/>
+    """
+}
+
+// A very short line shows little or nothing, and some viewers draw no square ends on a point. So a
+// barrier that would fit in a small square is drawn as that square.
+fn Sheet.barrier(self, barrier: Segment) -> Html {
+  (Segment { from, to }, red, side) = (barrier, "#d11f1f", 3 * @pen)
+  if barrier.is_longer_than(side) { return @line([from, to], red, 2) }
+  (left, top) = ((from.x + to.x - side) / 2, -(from.y + to.y + side) / 2)
+  """
+    <rect x="{left}" y="{top}" width="{side}" height="{side}" fill="{red}"/>
     """
 }
 
@@ -65,7 +76,8 @@ fn Sheet.street_name(self, street: Street) -> Html {
     """
 }
 
-fn Sheet.whole(self, town: Town, caption: Str, overlay: [Html]) -> Html {
+// Barriers come last, since a landmark's dot can be wider than the street.
+fn Sheet.whole(self, town: Town, caption: Str, overlay: [Html], barriers: [Segment]) -> Html {
   var places = town.landmarks.map(landmark => @place(landmark.at, landmark.name, "#6b3fa0"))
   if town.start == town.finish {
     places.push(@place(town.start, "Start and finish", "#17692f"))
@@ -85,7 +97,7 @@ fn Sheet.whole(self, town: Town, caption: Str, overlay: [Html]) -> Html {
     {pavements}{names}{overlay}{places}
     <text x="{left}" y="{top}" font-size="{11 * @pen}">{town.name}</text>
     <text x="{left}" y="{top + 12 * @pen}" font-size="{8 * @pen}">{caption}</text>
-    </svg>
+    {barriers.map(barrier => @barrier(barrier))}</svg>
     """
 }
 
@@ -93,7 +105,7 @@ pub fn of_town(town: Town) -> Text {
   barriers = town.max_barriers.with_noun("barrier", "barriers")
   limit = town.longest_barrier_cm.map(cm => "at most {cm.with_commas()} cm") else "any length"
   caption = "Target {town.target_cm.with_commas()} cm, with up to {barriers} of {limit}"
-  sheet_for(town).whole(town, caption, []).xml()
+  sheet_for(town).whole(town, caption, [], []).xml()
 }
 
 // The route is dashed, and barriers are red. Once it's measured, the runners' line is blue,
@@ -116,9 +128,5 @@ pub fn of_course(town: Town, course: Course, measurement: Measurement?) -> Text 
     }
   }
 
-  for barrier in course.barriers {
-    overlay.push(sheet.line([barrier.from, barrier.to], "#d11f1f", 2))
-  }
-
-  sheet.whole(town, caption, overlay).xml()
+  sheet.whole(town, caption, overlay, course.barriers).xml()
 }

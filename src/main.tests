@@ -565,6 +565,12 @@ const data_before_advice: [(Str, [u8])] = embed "../test/before_advice/data/"
 const courses_before_advice: Str = embed "../test/before_advice/courses.json"
 const map_before_advice: Str = embed "../test/before_advice/map.svg"
 
+// That program drew the barriers under the landmarks.
+fn with_barriers_last(map: Str) -> Text {
+  barriers = map.split('<').filter(tag => tag.contains("#d11f1f")).map(tag => "<{tag}").join("")
+  map.replace(barriers, "").replace("</svg>", "{barriers}</svg>")
+}
+
 test "an old measurement shows no advice, and a course that was waiting gets it" with scenarios {
   scenarios.run(main, autostart: false, () => {
     for (name, contents) in data_before_advice { scenarios.write_file("data/{name}", contents) }
@@ -579,7 +585,8 @@ test "an old measurement shows no advice, and a course that was waiting gets it"
 
     expect ann.get("{town}/courses").json_at("items.0.measurement.advice") == "null"
     expect ann.get("{town}/courses").body.replace(`,"advice":null`, "") == courses_before_advice
-    expect ann.get("{town}/courses/2027-03-01/map.svg").body == map_before_advice
+    expect ann.get("{town}/courses/2027-03-01/map.svg").body
+      == with_barriers_last(map_before_advice)
 
     advice = advice_of(bo, town, 0)
     expect totals(bo, town) == [some(139_184)] and advice.closed_cm == 143_729 and advice.fits
