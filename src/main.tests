@@ -5,7 +5,8 @@ import tasks
 import server/access_test { Customer }
 import server/request_search
 import server/scenarios {
-  TestClient, anonymous, as_user, day, kill, move_clock, start, stored_rows, wait,
+  TestClient, anonymous, as_user, becomes_true, day, kill, move_clock, set_disk_fault, start,
+  stored_rows, wait,
 }
 import server/two_worlds
 import ./advice { Advice }
@@ -410,6 +411,40 @@ test "whatever fails, a course that was accepted is measured" with scenarios {
     measured = totals(ann, town)
     expect measured == [some(27_323)] or (measured.is_empty() and reply.end is not :status(200))
     if not measured.is_empty() { expect advice_of(ann, town, 0).closed_cm == 28_168 }
+  })
+}
+
+// Measuring takes no time in a scene, but its result has to be saved. So this slows the disk,
+// passes midnight, and returns once every course is sealed.
+fn begin_a_slow_night() {
+  set_disk_fault(:slow(1s))
+  move_clock(day)
+  expect becomes_true(1m, () => stored_rows("unsealed").is_empty())
+}
+
+// How many of the town's courses have no measurement.
+fn waiting_in(town: Str) -> Int {
+  id = town.trim_prefix("/towns/")
+  stored_rows("entries").count(row => row.key.contains(id))
+    - stored_rows("measurements").count(row => row.key.contains(id))
+}
+
+test "a crowd in one town doesn't hold up a course in another" with scenarios {
+  with_server(() => {
+    route: Route = [at(1000, 1000), at(9000, 1000)]
+    (crowded, quiet) = (post_town(ladder()), post_town(plaza(route, [])))
+    crowd = List.filled_by(each(12, 24), i => sign_up("player{i}"))
+    for player in crowd { _ = player.put("{crowded}/course", course_closing([])) }
+    ann = sign_up("ann")
+    _ = enter(ann, quiet, route)
+
+    begin_a_slow_night()
+    at_first = waiting_in(crowded)
+    expect becomes_true(1m, () => waiting_in(quiet) == 0)
+    expect waiting_in(crowded) >= max(at_first - 3, 6)
+    wait(1m)
+    expect totals(ann, quiet) == [some(8000)]
+    for player in crowd { expect totals(player, crowded) == [some(20_000)] }
   })
 }
 
