@@ -1,6 +1,7 @@
 // These tests run the real server on a simulated network, disk and clock. Each begins on Monday
 // 2027-03-01, just after 09:00 UTC.
 import json
+import random
 import tasks
 import server/access_test { Customer }
 import server/request_search
@@ -445,6 +446,52 @@ test "a crowd in one town doesn't hold up a course in another" with scenarios {
     wait(1m)
     expect totals(ann, quiet) == [some(8000)]
     for player in crowd { expect totals(player, crowded) == [some(20_000)] }
+  })
+}
+
+// Watches a slow night's work to its end. While a town is waiting, no other gets further ahead of
+// it than by one turn and the two courses that had already begun.
+fn expect_to_take_turns(towns: [Text]) {
+  var seen: List<List<Int>> = [towns.map(town => waiting_in(town))]
+  expect becomes_true(2m, () => {
+    now = towns.map(town => waiting_in(town))
+    for earlier in seen {
+      gains = List.filled_by(towns.size, i => earlier[i] - now[i])
+      for i, gain in gains {
+        if now[i] > 0 { expect gains.all(other => other <= gain + 3) }
+      }
+    }
+
+    seen.push_unique(now)
+    now.sum() == 0
+  })
+}
+
+test "towns take turns, however many accounts have entered each" (seed: u32) with scenarios {
+  set_time_limit(5m)
+  var rng = random.new(seed)
+  crowds = List.filled_by(2 + rng.below(2), _ => [1, 2, 5, 16][rng.below(4)])
+  with_server(() => {
+    towns = crowds.map(_ => post_town(ladder()))
+    players = List.filled_by(crowds.max() else 0, i => sign_up("player{i}"))
+    for i, town in towns {
+      for player in players.last_items(crowds[i]) { _ = enter(player, town, high_route()) }
+    }
+
+    begin_a_slow_night()
+    expect_to_take_turns(towns)
+  })
+}
+
+test "a town that's alone has two courses measured at a time" with scenarios {
+  with_server(() => {
+    town = post_town(ladder())
+    for i in 0..20 { _ = enter(sign_up("player{i}"), town, high_route()) }
+    begin_a_slow_night()
+
+    // One at a time, each would have to wait a second for the disk.
+    half_as_long = 1s * waiting_in(town) / 2
+    expect becomes_true(half_as_long + 1s, () => waiting_in(town) == 0)
   })
 }
 
