@@ -28,6 +28,7 @@ None.
 17. A route that stays more than 100 cm from a landmark is never accepted.
 18. Neither the order of my barriers nor that of their ends changes my measurement or my rank.
 19. The reason that I'm given for a refusal is true of the course as I sent it.
+20. Towns with courses waiting take turns, however many accounts have entered each.
 
 ## Other rules
 - Courses are measured at midnight UTC, and a town is open for the seven midnights after it's posted.
@@ -74,6 +75,8 @@ None.
   night it arrives in.
 - A course that's due while the server is down is measured when it comes back, even after the week.
   So the standings may still move just after a town closes.
+- A town's turn is one course, however long that takes, and a course that has begun is finished. In a
+  town, courses are measured in no particular order.
 - Each section's length is rounded down to a nanometer, and the running total down to a centimeter.
   So a line that meets the target by only a few nanometers may be called short.
 - `shortcuts` lists just those that the runners take. The advice's `openings` has the rest.

@@ -3,6 +3,7 @@
 import cores
 import error
 import json { Json }
+import system
 import tasks
 import time { Date }
 import server/http
@@ -17,10 +18,12 @@ Sealed is Json { is_saved = true }
 
 fn Sealed.key(self) -> EntryKey { (@player, @town_id, @night) }
 
+// A job's owner is its town, since owners take turns, and anyone can make more accounts.
 data ToMeasure {}
 
 ToMeasure is jobs.Queue {
   name = "measurements"
+  max_backlog_from_jobs = system.no_limit
   Value = Sealed
 }
 
@@ -28,6 +31,7 @@ ToMeasure is jobs.Queue {
 const job_options = jobs.Options {
   give_up: :not_ever,
   max_concurrent: 2,
+  max_concurrent_per_owner: 2,  // so that a town that's alone has both
   try_timeout: 10m,
   limits: tasks.Limits { cpu: :total(5m) },
 }
@@ -54,7 +58,7 @@ pub fn add_jobs(edit router: http.Router<Text>) {
 fn seal(edit state: State, edit tx: Tx, key: EntryKey) {
   (player, town_id, night) = key
   state.unsealed.remove(key)
-  ToMeasure {}.add(edit tx, player, Sealed { player, town_id, night })
+  ToMeasure {}.add(edit tx, town_id, Sealed { player, town_id, night })
 }
 
 data Outcome { entry: Entry, survey: Survey }
