@@ -495,6 +495,32 @@ test "a town that's alone has two courses measured at a time" with scenarios {
   })
 }
 
+// The program wrote this in a scene, before towns took turns, and its padding has been cut off. It
+// was killed after midnight, with a crowd's courses in the ladder and Ann's in the plaza sealed.
+const data_before_turns: [(Str, [u8])] = embed "../test/before_turns/"
+
+test "courses that were sealed before towns took turns take them, and are each measured once"
+    with scenarios {
+  scenarios.run(main, autostart: false, () => {
+    for (name, contents) in data_before_turns { scenarios.write_file("data/{name}", contents) }
+    move_clock(day + 1h)
+    set_disk_fault(:slow(1s))
+    start([])
+    expect becomes_true(1m, () => anonymous().get("/healthz").end is :status(200))
+    towns = [0, 1].map(i => "/towns/{anonymous().get("/towns").text_at("items.{i}.id")}")
+    expect_to_take_turns(towns)
+
+    set_disk_fault(:ok)
+    pass_a_night()
+    expect totals(log_in("ann"), towns[0]) == [some(8000)]
+    for i in 0..16 {
+      expect totals(log_in("player{i}"), towns[1]) == [some(20_000)]
+    }
+
+    expect stored_rows("kit_jobs").is_empty()
+  })
+}
+
 fn standings_of(town: Str) -> List<Text> {
   var lines = List<Text>(), from = ""
   loop {

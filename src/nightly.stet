@@ -22,8 +22,16 @@ fn Sealed.key(self) -> EntryKey { (@player, @town_id, @night) }
 data ToMeasure {}
 
 ToMeasure is jobs.Queue {
-  name = "measurements"
+  name = "measurements by town"
   max_backlog_from_jobs = system.no_limit
+  Value = Sealed
+}
+
+// An earlier version's jobs, whose owners are players. Any that it left are moved to `ToMeasure`.
+data ByPlayer {}
+
+ByPlayer is jobs.Queue {
+  name = "measurements"
   Value = Sealed
 }
 
@@ -53,13 +61,25 @@ pub fn add_jobs(edit router: http.Router<Text>) {
       job_options,
     )
   })
+
+  router.background(() => {
+    ByPlayer {}.run(
+      database,
+      :exact,
+      _ => (),
+      (_, tx, sealed, _) => put_in_line(edit tx, sealed),
+      jobs.Options { give_up: :not_ever },
+    )
+  })
 }
 
 fn seal(edit state: State, edit tx: Tx, key: EntryKey) {
   (player, town_id, night) = key
   state.unsealed.remove(key)
-  ToMeasure {}.add(edit tx, town_id, Sealed { player, town_id, night })
+  put_in_line(edit tx, Sealed { player, town_id, night })
 }
+
+fn put_in_line(edit tx: Tx, sealed: Sealed) { ToMeasure {}.add(edit tx, sealed.town_id, sealed) }
 
 data Outcome { entry: Entry, survey: Survey }
 
