@@ -53,7 +53,7 @@ None.
 - A course is saved, shown, drawn and measured with its added points. A refusal's `field`, such as
   `route[2]`, counts the points as they were sent.
 - Runners keep 30 cm from curbs and barriers. That's measured north, south, east and west, so the
-  margin has square corners, and is up to 42 cm on a diagonal. Runners fit through a gap of 60 cm.
+  margin has square corners, and is up to 42 cm on a diagonal. README.md says which gaps that shuts.
 - A route, with its added points, has to keep that same distance from curbs and from its own
   barriers, whether or not the one that was sent does. One that doesn't is refused at once, and costs
   no measurement. No later stretch is tried for a landmark.

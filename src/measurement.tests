@@ -60,6 +60,35 @@ test "a loop with no landmark has no length" {
   expect line.total_cm == 0 and line.sections.is_empty()
 }
 
+// A loop round one block, whose south street has a barrier from each curb.
+fn total_with_gap(south_end: Point, north_end: Point) -> Int {
+  streets: List<Street> = [
+    Street { name: "South", west: 0, south: 0, east: 10_000, north: 1000 },
+    Street { name: "West", west: 0, south: 0, east: 1000, north: 5000 },
+    Street { name: "East", west: 9000, south: 0, east: 10_000, north: 5000 },
+    Street { name: "North", west: 0, south: 4000, east: 10_000, north: 5000 },
+  ]
+
+  route: List<Point> = [at(500, 500), at(500, 4500), at(9500, 4500), at(9500, 500)]
+  barriers: List<Segment> = [
+    Segment { from: at(south_end.x, 0), to: south_end },
+    Segment { from: north_end, to: at(north_end.x, 1000) },
+  ]
+
+  measure(Town { ..plaza(route, []), streets }, Course { route, barriers }).line.total_cm
+}
+
+test "a slanted gap of 83 cm is shut, and costs a whole detour, but one of 85 cm is open" {
+  expect total_with_gap(at(5000, 470), at(5059, 529)) == 15_182
+  expect total_with_gap(at(5000, 470), at(5060, 530)) == 9000
+}
+
+test "a gap is shut just when it's under 60 cm both east-west and north-south" {
+  (east, north) = (each(-60, -59, 0, 30, 59, 60), each(0, 30, 59, 60))
+  total_cm = total_with_gap(at(5000, 470), at(5000 + east, 470 + north))
+  expect if east.abs() < 60 and north < 60 { total_cm == 15_182 } else { total_cm < 9100 }
+}
+
 // A random walk through the model's world, with landmarks at two of its points.
 fn random_course(edit rng: random.Rng, world: model.World) -> (Town, Course)? {
   route = try world.random_walk(edit rng)
