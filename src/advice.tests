@@ -2,10 +2,8 @@ import random
 import ./course { Route }
 import ./measurement { measure }
 import ./model
-import ./samples { at, example_course, example_town, far_route, ladder, plaza, the_u }
+import ./samples { at, bare, example_course, example_town, far_route, ladder, plaza, the_u }
 import ./town { BarrierCount, BarrierLength, Landmark, Street }
-
-fn bare(route: Route) -> Course { Course { route, barriers: [] } }
 
 fn Advice.savings(self) -> List<Int> { @openings.map(opening => opening.saves_cm) }
 

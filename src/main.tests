@@ -6,7 +6,7 @@ import tasks
 import server/access_test { Customer }
 import server/request_search
 import server/scenarios {
-  TestClient, anonymous, as_user, becomes_true, day, kill, move_clock, set_disk_fault, start,
+  Reply, TestClient, anonymous, as_user, becomes_true, day, kill, move_clock, set_disk_fault, start,
   stored_rows, wait,
 }
 import server/two_worlds
@@ -15,7 +15,7 @@ import ./course { Course, Route }
 import ./geometry { Coordinate, Point, Segment }
 import ./picture { shows_barrier }
 import ./samples {
-  across_low_road, at, example_course, example_town, example_town_json, far_route, high_route,
+  at, bare, course_closing, example_course, example_town, example_town_json, far_route, high_route,
   ladder, ladder_with_sights, one_barrier_course, plaza, six_crossings, the_u, with_landmarks_at,
 }
 import ./town { BarrierLength, Street, Town }
@@ -35,6 +35,30 @@ fn sign_up(name: Str) -> TestClient {
 fn log_in(name: Str) -> TestClient {
   as_user(name)
     .with_login(anonymous().post("/login", "name={name}&password={name}+password", :form))
+}
+
+// Sends a course, whatever comes of it.
+fn send(player: TestClient, town: Str, course: Course) -> Reply {
+  player.put("{town}/course", json.encode(course))
+}
+
+// Sends a course that has to be accepted, and returns it as the reply has it.
+fn enter(player: TestClient, town: Str, course: Course) -> ignorable Course {
+  reply = send(player, town, course)
+  expect reply.status() == 200
+  json.decode<Course>(reply.json_at("course"))
+}
+
+// A refusal's status, code and field, as in "422 blocked route[2]".
+fn refusal(reply: Reply) -> Text {
+  "{reply.status()} {reply.text_at("error")} {reply.text_at("field")}"
+}
+
+// The same, and then the rest of its message, which has to begin with that field.
+fn refusal_in_full(reply: Reply) -> Text {
+  (field, message) = (reply.text_at("field"), reply.text_at("message"))
+  expect message.starts_with(field)
+  "{refusal(reply)}{message.trim_prefix(field)}"
 }
 
 test "a measurer posts a town for a week, and a player can't" with scenarios {
@@ -119,33 +143,26 @@ test "anyone can read a town after a crash, and the newest is listed first" with
 test "a town that can't be run is refused, with the place at fault" with scenarios {
   with_server(() => {
     measurer = log_in("measurer")
-    indoors = measurer.post("/towns", json.encode(Town { ..ladder(), finish: at(5000, 3000) }))
-    expect indoors.status() == 422 and indoors.text_at("error") == "off_street"
-    expect indoors.text_at("field") == "finish"
+    indoors = Town { ..ladder(), finish: at(5000, 3000) }
+    expect refusal(measurer.post("/towns", json.encode(indoors))) == "422 off_street finish"
 
     two_roads = Town { ..ladder_with_sights(), streets: copy ladder().streets[..2] }
-    cut_off = measurer.post("/towns", json.encode(two_roads))
-    expect cut_off.status() == 422 and cut_off.text_at("error") == "unreachable"
-    expect cut_off.text_at("field") == "landmarks[0]"
+    expect refusal(measurer.post("/towns", json.encode(two_roads)))
+      == "422 unreachable landmarks[0]"
   })
-}
-
-// The high route, with Low Road closed at each of these distances from the west.
-fn course_closing(xs: [Coordinate]) -> Text {
-  json.encode(Course { route: high_route(), barriers: xs.map(x => across_low_road(x)) })
 }
 
 test "a later course replaces tonight's, and only its player sees it" with scenarios {
   with_server(() => {
     (town, ann) = (post_town(ladder()), sign_up("ann"))
-    expect ann.put("{town}/course", course_closing([])).status() == 200
-    entered = ann.put("{town}/course", course_closing([5000]))
+    enter(ann, town, course_closing([]))
+    entered = send(ann, town, course_closing([5000]))
     expect entered.text_at("night") == "2027-03-01"
     expect entered.text_at("due_at") == "2027-03-02T00:00:00.000Z"
 
     mine = ann.get("{town}/courses")
     expect mine.int_at("items.size") == 1
-      and mine.json_at("items.0.course") == course_closing([5000])
+      and mine.json_at("items.0.course") == json.encode(course_closing([5000]))
     for other in [sign_up("bo"), log_in("measurer")] {
       expect other.get("{town}/courses").int_at("items.size") == 0
     }
@@ -155,11 +172,11 @@ test "a later course replaces tonight's, and only its player sees it" with scena
 test "a course that's sent again and again is stored once" with scenarios {
   with_server(() => {
     (town, ann) = (post_town(ladder()), sign_up("ann"))
-    _ = ann.put("{town}/course", course_closing([]))
+    enter(ann, town, course_closing([]))
     rows = stored_rows().size
     for i in 0..20 {
       retrying = ann.with_header("idempotency-key", "attempt-number-{i}")
-      expect retrying.put("{town}/course", course_closing([])).status() == 200
+      enter(retrying, town, course_closing([]))
     }
 
     expect stored_rows().size == rows
@@ -174,13 +191,13 @@ test "once a player has entered, nothing that they do that day takes more rows" 
   set_time_limit(5m)
   with_server(() => {
     (town, player) = (post_town(ladder()), sign_up("ann"))
-    _ = player.put("{town}/course", course_closing([]))
+    enter(player, town, course_closing([]))
     rows = stored_rows().size
     for i, step in steps {
       key = "attempt-number-{i}"
       ann = player.with_header("idempotency-key", key)
       _ = match step {
-        :enter(x) => ann.put("{town}/course", course_closing([x]))
+        :enter(x) => send(ann, town, course_closing([x]))
         :enter_nothing => ann.put("{town}/course", "")
         :look => ann.get("{town}/courses")
         :log_in_and_out => log_in("ann").with_header("idempotency-key", key).post("/logout", "")
@@ -195,32 +212,20 @@ test "once a player has entered, nothing that they do that day takes more rows" 
 test "a course with a fault is refused, and tonight's stands" with scenarios {
   with_server(() => {
     (town, ann) = (post_town(ladder_with_sights()), sign_up("ann"))
-    expect ann.put("{town}/course", course_closing([])).status() == 200
+    enter(ann, town, course_closing([]))
     (a, b, c, d) = (at(500, 500), at(500, 5500), at(20_500, 5500), at(20_500, 500))
-    faults: List<(Route, Text, Text)> = [
-      ([b, c, d], "wrong_start", "route"),
-      ([a, b, c], "wrong_finish", "route"),
-      ([a, d], "missed_landmark", "route"),
-      ([a, b, d, c, d], "blocked", "route[1]"),
+    faults: List<(Course, Text)> = [
+      (bare([b, c, d]), "422 wrong_start route"),
+      (bare([a, b, c]), "422 wrong_finish route"),
+      (bare([a, d]), "422 missed_landmark route"),
+      (bare([a, b, d, c, d]), "422 blocked route[1]"),
+      (course_closing([2000, 3000, 4000, 5000]), "422 too_many_barriers barriers"),
     ]
 
-    for (route, code, field) in faults {
-      reply = ann.put("{town}/course", json.encode(Course { route, barriers: [] }))
-      expect (reply.status(), reply.text_at("error"), reply.text_at("field")) == (422, code, field)
-    }
-
-    too_many = ann.put("{town}/course", course_closing([2000, 3000, 4000, 5000]))
-    expect too_many.status() == 422 and too_many.text_at("error") == "too_many_barriers"
-    expect ann.put("/towns/nowhere/course", course_closing([])).status() == 404
-    expect ann.get("{town}/courses").json_at("items.0.course") == course_closing([])
+    for (course, expected) in faults { expect refusal(send(ann, town, course)) == expected }
+    expect send(ann, "/towns/nowhere", course_closing([])).status() == 404
+    expect ann.get("{town}/courses").json_at("items.0.course") == json.encode(course_closing([]))
   })
-}
-
-// Enters the course, and returns "accepted" or the refusal's status, code and field.
-fn verdict(player: TestClient, town: Str, course: Course) -> Text {
-  reply = player.put("{town}/course", json.encode(course))
-  if reply.status() == 200 { return "accepted" }
-  "{reply.status()} {reply.text_at("error")} {reply.text_at("field")}"
 }
 
 fn example_with_limit(cm: BarrierLength) -> Town {
@@ -231,19 +236,19 @@ test "a course is refused at its first barrier that's too long, and told the lim
   with_server(() => {
     (ann, course) = (sign_up("ann"), example_course())
     towns = [1800, 1799, 1199].map(cm => post_town(example_with_limit(cm)))
-    expect towns.map(town => verdict(ann, town, course))
-      == ["accepted", "422 barrier_too_long barriers[1]", "422 barrier_too_long barriers[0]"]
-    expect ann.put("{towns[1]}/course", json.encode(course)).text_at("message")
-      == "barriers[1]: the town allows barriers of up to 1799 cm"
+    enter(ann, towns[0], course)
+    expect refusal_in_full(send(ann, towns[1], course))
+      == "422 barrier_too_long barriers[1]: the town allows barriers of up to 1799 cm"
+    expect refusal(send(ann, towns[2], course)) == "422 barrier_too_long barriers[0]"
   })
 }
 
 test "a barrier's length is checked after their number, and before the route" with scenarios {
   with_server(() => {
     (ann, town, course) = (sign_up("ann"), example_with_limit(1199), example_course())
-    expect verdict(ann, post_town(Town { ..town, max_barriers: 1 }), course)
+    expect refusal(send(ann, post_town(Town { ..town, max_barriers: 1 }), course))
       == "422 too_many_barriers barriers"
-    expect verdict(ann, post_town(town), Course { ..course, route: copy course.route[1..] })
+    expect refusal(send(ann, post_town(town), Course { ..course, route: copy course.route[1..] }))
       == "422 barrier_too_long barriers[0]"
   })
 }
@@ -251,14 +256,12 @@ test "a barrier's length is checked after their number, and before the route" wi
 test "a limit of 0 only allows a barrier that's a point" with scenarios {
   with_server(() => {
     (ann, town) = (sign_up("ann"), post_town(example_with_limit(0)))
-    verdicts = [at(100, 100), at(101, 100)].map(to => {
-      verdict(ann, town, Course {
-        ..example_course(),
-        barriers: [Segment { from: at(100, 100), to }],
-      })
+    courses = [at(100, 100), at(101, 100)].map(to => {
+      Course { ..example_course(), barriers: [Segment { from: at(100, 100), to }] }
     })
 
-    expect verdicts == ["accepted", "422 barrier_too_long barriers[0]"]
+    enter(ann, town, courses[0])
+    expect refusal(send(ann, town, courses[1])) == "422 barrier_too_long barriers[0]"
   })
 }
 
@@ -266,9 +269,9 @@ test "a town takes courses until its seventh midnight" with scenarios {
   with_server(() => {
     (town, ann) = (post_town(ladder()), sign_up("ann"))
     move_clock(day * 6 + 14h + 59m)
-    expect ann.put("{town}/course", course_closing([])).text_at("night") == "2027-03-07"
+    expect send(ann, town, course_closing([])).text_at("night") == "2027-03-07"
     move_clock(1m)
-    late = ann.put("{town}/course", course_closing([]))
+    late = send(ann, town, course_closing([]))
     expect late.status() == 409 and late.text_at("error") == "closed"
   })
 }
@@ -291,8 +294,8 @@ fn totals(player: TestClient, town: Str) -> List<Int?> {
 test "the day's last course is measured at midnight, and not before" with scenarios {
   with_server(() => {
     (town, ann) = (post_town(ladder()), sign_up("ann"))
-    _ = ann.put("{town}/course", course_closing([]))
-    _ = ann.put("{town}/course", course_closing([5000]))
+    enter(ann, town, course_closing([]))
+    enter(ann, town, course_closing([5000]))
     move_clock(14h + 59m)
     wait(50s)
     expect totals(ann, town) == [none]
@@ -304,7 +307,7 @@ test "the day's last course is measured at midnight, and not before" with scenar
     expect mine.int_at("items.0.measurement.route_cm") == 28_168
     expect mine.text_at("items.0.measurement.shortcuts.0.streets.1") == "Mid Lane"
 
-    _ = ann.put("{town}/course", course_closing([5000, 15_000]))
+    enter(ann, town, course_closing([5000, 15_000]))
     wait(1m)
     expect totals(ann, town) == [some(27_323), none]
     pass_a_night()
@@ -318,13 +321,13 @@ test "a barrier that's a hair too long is refused, and the earlier course is mea
   with_server(() => {
     (town, ann, bo) = (post_town(example_town()), sign_up("ann"), sign_up("bo"))
     course = example_course()
-    expect verdict(ann, town, course) == "accepted"
-    verdicts = [at(1500, 2000), at(2500, 1)].map(to => {
-      barriers = course.barriers + [Segment { from: at(0, 0), to }]
-      verdict(bo, town, Course { ..course, barriers })
+    enter(ann, town, course)
+    with_one_more = [at(1500, 2000), at(2500, 1)].map(to => {
+      Course { ..course, barriers: course.barriers + [Segment { from: at(0, 0), to }] }
     })
 
-    expect verdicts == ["accepted", "422 barrier_too_long barriers[2]"]
+    enter(bo, town, with_one_more[0])
+    expect refusal(send(bo, town, with_one_more[1])) == "422 barrier_too_long barriers[2]"
     pass_a_night()
     for player in [ann, bo] { expect totals(player, town) == [some(139_184)] }
     expect bo.get("{town}/courses").int_at("items.0.course.barriers.2.to.x") == 1500
@@ -334,12 +337,12 @@ test "a barrier that's a hair too long is refused, and the earlier course is mea
 test "it takes five barriers to close five streets" with scenarios {
   with_server(() => {
     (town, ann) = (post_town(six_crossings()), sign_up("ann"))
-    expect verdict(ann, town, one_barrier_course()) == "422 barrier_too_long barriers[0]"
+    expect refusal(send(ann, town, one_barrier_course())) == "422 barrier_too_long barriers[0]"
     barriers = [10_000, 20_000, 30_000, 40_000, 50_000].map(y => {
       Segment { from: at(10_000, y), to: at(10_000, y + 1000) }
     })
 
-    expect verdict(ann, town, Course { route: far_route(), barriers }) == "accepted"
+    enter(ann, town, Course { route: far_route(), barriers })
     pass_a_night()
     expect totals(ann, town) == [some(138_123)]
     expect ann.get("{town}/courses").json_at("items.0.measurement.qualifies") == "true"
@@ -349,7 +352,7 @@ test "it takes five barriers to close five streets" with scenarios {
 test "a course is measured though the server was down until after the week" with scenarios {
   with_server(() => {
     (town, ann) = (post_town(ladder()), sign_up("ann"))
-    _ = ann.put("{town}/course", course_closing([]))
+    enter(ann, town, course_closing([]))
     kill()
     move_clock(day * 9)
     start([])
@@ -361,10 +364,10 @@ test "a course is measured though the server was down until after the week" with
 test "setting the clock back doesn't give a second measurement" with scenarios {
   with_server(() => {
     (town, ann) = (post_town(ladder()), sign_up("ann"))
-    _ = ann.put("{town}/course", course_closing([]))
+    enter(ann, town, course_closing([]))
     pass_a_night()
     move_clock(-24h)
-    again = ann.put("{town}/course", course_closing([5000]))
+    again = send(ann, town, course_closing([5000]))
     expect again.status() == 409 and again.text_at("error") == "sealed"
   })
 }
@@ -376,11 +379,7 @@ test "courses that race each other and midnight get one true measurement a night
     courses = [course_closing([]), course_closing([5000]), course_closing([5000, 15_000])]
     simulate(only: [], () => {
       _ = tasks.map_index(4, i => {
-        if i == 3 {
-          move_clock(day)
-        } else {
-          expect ann.put("{town}/course", courses[i]).status() == 200
-        }
+        if i == 3 { move_clock(day) } else { _ = enter(ann, town, courses[i]) }
       })
     })
 
@@ -388,7 +387,8 @@ test "courses that race each other and midnight get one true measurement a night
     (mine, measured) = (ann.get("{town}/courses"), totals(ann, town))
     expect 1 <= measured.size <= 2
     for i, total in measured {
-      which = courses.find(mine.json_at("items.{i}.course")) else panic("nobody sent that course")
+      saved = mine.json_at("items.{i}.course")
+      which = courses.find_where(it => json.encode(it) == saved) else panic("nobody sent that")
       expect total == some([20_000, 27_323, 28_168][which])
     }
   })
@@ -399,7 +399,7 @@ test "whatever fails, a course that was accepted is measured" with scenarios {
   with_server(() => {
     (town, ann) = (post_town(ladder()), sign_up("ann"))
     reply = simulate(() => {
-      sent = ann.put("{town}/course", course_closing([5000]))
+      sent = send(ann, town, course_closing([5000]))
       pass_a_night()
       sent
     })
@@ -435,9 +435,9 @@ test "a crowd in one town doesn't hold up a course in another" with scenarios {
     route: Route = [at(1000, 1000), at(9000, 1000)]
     (crowded, quiet) = (post_town(ladder()), post_town(plaza(route, [])))
     crowd = List.filled_by(each(12, 24), i => sign_up("player{i}"))
-    for player in crowd { _ = player.put("{crowded}/course", course_closing([])) }
+    for player in crowd { enter(player, crowded, course_closing([])) }
     ann = sign_up("ann")
-    _ = enter(ann, quiet, route)
+    enter(ann, quiet, bare(route))
 
     begin_a_slow_night()
     at_first = waiting_in(crowded)
@@ -475,7 +475,7 @@ test "towns take turns, however many accounts have entered each" (seed: u32) wit
     towns = crowds.map(_ => post_town(ladder()))
     players = List.filled_by(crowds.max() else 0, i => sign_up("player{i}"))
     for i, town in towns {
-      for player in players.last_items(crowds[i]) { _ = enter(player, town, high_route()) }
+      for player in players.last_items(crowds[i]) { enter(player, town, bare(high_route())) }
     }
 
     begin_a_slow_night()
@@ -486,7 +486,7 @@ test "towns take turns, however many accounts have entered each" (seed: u32) wit
 test "a town that's alone has two courses measured at a time" with scenarios {
   with_server(() => {
     town = post_town(ladder())
-    for i in 0..20 { _ = enter(sign_up("player{i}"), town, high_route()) }
+    for i in 0..20 { enter(sign_up("player{i}"), town, bare(high_route())) }
     begin_a_slow_night()
 
     // One at a time, each would have to wait a second for the disk.
@@ -539,19 +539,19 @@ test "each player's best qualifying course of the week is ranked" with scenarios
   with_server(() => {
     (town, other_town) = (post_town(ladder()), post_town(ladder()))
     (ann, bo, cy, di) = (sign_up("ann"), sign_up("bo"), sign_up("cy"), sign_up("di"))
-    _ = ann.put("{town}/course", course_closing([5000, 15_000]))
-    _ = bo.put("{town}/course", course_closing([5000, 6000]))
-    _ = cy.put("{town}/course", course_closing([5000]))
-    _ = di.put("{town}/course", course_closing([]))
-    _ = di.put("{other_town}/course", course_closing([5000]))
+    enter(ann, town, course_closing([5000, 15_000]))
+    enter(bo, town, course_closing([5000, 6000]))
+    enter(cy, town, course_closing([5000]))
+    enter(di, town, course_closing([]))
+    enter(di, other_town, course_closing([5000]))
     expect standings_of(town).is_empty()
     pass_a_night()
     expect standings_of(town) == ["1 cy +2323", "2 bo +2323", "3 ann +3168"]
 
     // Ann catches up with Cy, who was there first, and Bo and Cy do worse.
-    _ = ann.put("{town}/course", course_closing([5000]))
-    _ = bo.put("{town}/course", course_closing([]))
-    _ = cy.put("{town}/course", course_closing([5000, 15_000]))
+    enter(ann, town, course_closing([5000]))
+    enter(bo, town, course_closing([]))
+    enter(cy, town, course_closing([5000, 15_000]))
     pass_a_night()
     expect standings_of(town) == ["1 cy +2323", "2 ann +2323", "3 bo +2323"]
     expect standings_of(other_town) == ["1 di +2323"]
@@ -576,7 +576,7 @@ test "players who list the same barriers in other orders are measured alike, and
     ]
 
     for (player, course) in entries {
-      expect verdict(player, town, course) == "accepted"
+      enter(player, town, course)
       wait(1s)
     }
 
@@ -595,7 +595,7 @@ test "a standing has the night, length, barriers and turns of its own course" wi
     (town, ann) = (post_town(ladder()), sign_up("ann"))
     nights: List<List<Coordinate>> = [[5000, 15_000, 16_000], [5000, 6000], []]
     for closed in nights {
-      _ = ann.put("{town}/course", course_closing(closed))
+      enter(ann, town, course_closing(closed))
       pass_a_night()
     }
 
@@ -623,7 +623,7 @@ test "a town that was saved with no limit on a barrier's length is played withou
     (ann, bo, cy) = (log_in("ann"), log_in("bo"), sign_up("cy"))
     expect totals(ann, town) == [some(138_123)] and totals(bo, town) == [none]
     expect standings_of(town) == ["1 ann +123"]
-    expect verdict(cy, town, one_barrier_course()) == "accepted"
+    enter(cy, town, one_barrier_course())
 
     pass_a_night()
     expect standings_of(town) == ["1 ann +123", "2 bo +123", "3 cy +123"]
@@ -642,7 +642,7 @@ test "a player closes all five cross streets after one night, and qualifies on t
     with scenarios {
   with_server(() => {
     (town, ann) = (post_town(the_u()), sign_up("ann"))
-    entered = ann.put("{town}/course", json.encode(Course { route: far_route(), barriers: [] }))
+    entered = send(ann, town, bare(far_route()))
     expect not entered.contains("advice") and not ann.get("{town}/courses").contains("advice")
     pass_a_night()
     mine = ann.get("{town}/courses")
@@ -656,7 +656,7 @@ test "a player closes all five cross streets after one night, and qualifies on t
     Advice { openings, closed_cm, fits, shortcuts_left } = advice_of(ann, town, 0)
     expect openings.size == 5 and closed_cm == 138_123 and fits and shortcuts_left.is_empty()
     closed = Course { route: far_route(), barriers: openings.map(opening => opening.barrier()) }
-    expect verdict(ann, town, closed) == "accepted"
+    enter(ann, town, closed)
     pass_a_night()
     expect totals(ann, town) == [some(38_143), some(138_123)]
       and standings_of(town) == ["1 ann +123"]
@@ -702,16 +702,7 @@ test "an old measurement shows no advice, and a course that was waiting gets it"
   })
 }
 
-fn bare(route: Route) -> Course { Course { route, barriers: [] } }
-
 fn post_the_u(landmarks: [Point]) -> Text { post_town(with_landmarks_at(the_u(), landmarks)) }
-
-// Enters a route that's in order, and returns it as the reply has it.
-fn enter(player: TestClient, town: Str, route: Route) -> Route {
-  reply = player.put("{town}/course", json.encode(bare(route)))
-  expect reply.status() == 200
-  json.decode<Course>(reply.json_at("course")).route
-}
 
 // The far route, with one more point on West Rd.
 fn far_route_by(point: Point) -> Route { far_route()[..1] + [point] + far_route()[1..] }
@@ -720,7 +711,7 @@ test "a landmark that the route runs through is added, saved, drawn and measured
   with_server(() => {
     landmark = at(500, 35_000)
     (town, ann) = (post_the_u([landmark]), sign_up("ann"))
-    expect enter(ann, town, far_route()) == far_route_by(landmark)
+    expect enter(ann, town, bare(far_route())).route == far_route_by(landmark)
     kill()
     start([])
     expect ann.get("{town}/courses").json_at("items.0.course")
@@ -736,8 +727,8 @@ test "a landmark may be 100 cm from the route, and not 101" with scenarios {
   with_server(() => {
     (near, far, ann) =
       (post_the_u([at(600, 35_000)]), post_the_u([at(601, 35_000)]), sign_up("ann"))
-    expect enter(ann, near, far_route()) == far_route_by(at(600, 35_000))
-    expect verdict(ann, far, bare(far_route())) == "422 missed_landmark route"
+    expect enter(ann, near, bare(far_route())).route == far_route_by(at(600, 35_000))
+    expect refusal(send(ann, far, bare(far_route()))) == "422 missed_landmark route"
     pass_a_night()
     expect totals(ann, near) == [some(87_153)] and totals(ann, far).is_empty()
   })
@@ -748,12 +739,12 @@ test "a landmark may be 100 cm from a slanted stretch, or past its end" with sce
     (ann, from, to) = (sign_up("ann"), at(1000, 1000), at(7000, 9000))
     for landmark in [at(4081, 4941), at(7063, 9084)] {
       town = post_town(plaza([from, to], [landmark]))
-      expect verdict(ann, town, bare([from, to])) == "422 missed_landmark route"
+      expect refusal(send(ann, town, bare([from, to]))) == "422 missed_landmark route"
     }
 
     for (landmark, cm) in [(at(4080, 4940), 10_001), (at(7060, 9080), 10_200)] {
       town = post_town(plaza([from, to], [landmark]))
-      expect enter(ann, town, [from, to]) == [from, landmark, to]
+      expect enter(ann, town, bare([from, to])).route == [from, landmark, to]
       pass_a_night()
       expect totals(ann, town) == [some(cm)]
     }
@@ -766,8 +757,8 @@ test "landmarks are added in the route's order, and then in the town's" with sce
       (at(20_500, 35_000), at(450, 45_000), at(550, 15_000), at(450, 15_000))
     (four, two) = (post_the_u([east, high, low, high]), post_the_u([low, tied]))
     (ann, far) = (sign_up("ann"), far_route())
-    expect enter(ann, four, far) == [far[0], low, high, far[1], far[2], east, far[3]]
-    expect enter(ann, two, far) == [far[0], low, tied, far[1], far[2], far[3]]
+    expect enter(ann, four, bare(far)).route == [far[0], low, high, far[1], far[2], east, far[3]]
+    expect enter(ann, two, bare(far)).route == [far[0], low, tied, far[1], far[2], far[3]]
     pass_a_night()
     expect totals(ann, four) == [some(107_198)] and totals(ann, two) == [some(47_288)]
   })
@@ -778,8 +769,8 @@ test "a landmark goes on the first stretch that's near enough, unless it's liste
     (out, turn, back, landmark) = (at(1000, 1000), at(9000, 1000), at(1000, 1100), at(5000, 1060))
     (town, ann, bo) =
       (post_town(plaza([out, back], [landmark, turn])), sign_up("ann"), sign_up("bo"))
-    expect enter(ann, town, [out, turn, back]) == [out, landmark, turn, back]
-    expect enter(bo, town, [out, turn, landmark, back]) == [out, turn, landmark, back]
+    expect enter(ann, town, bare([out, turn, back])).route == [out, landmark, turn, back]
+    expect enter(bo, town, bare([out, turn, landmark, back])).route == [out, turn, landmark, back]
     pass_a_night()
     expect totals(ann, town) == [some(16_001)] and totals(bo, town) == [some(16_000)]
   })
@@ -789,28 +780,19 @@ test "a landmark isn't added as a 201st point, and the earlier course stays" wit
   with_server(() => {
     landmark = at(500, 35_000)
     (town, ann, repeats) = (post_the_u([landmark]), sign_up("ann"), List.filled(195, at(500, 500)))
-    entered = enter(ann, town, repeats + far_route())
+    entered = enter(ann, town, bare(repeats + far_route())).route
     expect entered.size == 200 and entered == repeats + far_route_by(landmark)
 
-    refused = ann.put("{town}/course", json.encode(bare([at(500, 500)] + repeats + far_route())))
-    expect refused.status() == 422 and refused.text_at("error") == "missed_landmark"
-    expect refused.text_at("message")
-      == "route: adding the town's landmarks[0], and any others that it doesn't list, would make more than 200 points"
+    expect refusal_in_full(send(ann, town, bare([at(500, 500)] + repeats + far_route())))
+      == "422 missed_landmark route: adding the town's landmarks[0], and any others that it doesn't list, would make more than 200 points"
     pass_a_night()
     expect ann.get("{town}/courses").json_at("items.0.course") == json.encode(bare(entered))
     expect totals(ann, town) == [some(87_156)]
   })
 }
 
-// Enters a course that has a fault, and returns the refusal's code and its message.
-fn refusal_of(player: TestClient, town: Str, course: Course) -> Text {
-  reply = player.put("{town}/course", json.encode(course))
-  expect reply.status() == 422 and reply.text_at("message").starts_with(reply.text_at("field"))
-  "{reply.text_at("error")} {reply.text_at("message")}"
-}
-
 fn blocked_by_bending_to(landmark: Size) -> Text {
-  "blocked route[0]: bending to the town's landmarks[{landmark}] blocks the way to the next point, so list that landmark, with points that lead the route to and from it"
+  "422 blocked route[0]: bending to the town's landmarks[{landmark}] blocks the way to the next point, so list that landmark, with points that lead the route to and from it"
 }
 
 test "a stretch that bends into a curb is refused with its landmark, and can be led there"
@@ -826,10 +808,10 @@ test "a stretch that bends into a curb is refused with its landmark, and can be 
     landmarks = [at(18_000, 1420), at(15_000, 1200)]
     town = post_town(Town { ..plaza([west, east], landmarks), streets })
     backward = post_town(Town { ..plaza([east, west], landmarks), streets })
-    expect refusal_of(ann, town, bare([west, east])) == blocked_by_bending_to(1)
-    expect refusal_of(ann, backward, bare([east, west])) == blocked_by_bending_to(1)
+    expect refusal_in_full(send(ann, town, bare([west, east]))) == blocked_by_bending_to(1)
+    expect refusal_in_full(send(ann, backward, bare([east, west]))) == blocked_by_bending_to(1)
 
-    expect verdict(ann, town, bare([west, at(10_000, 1000), landmarks[1], east])) == "accepted"
+    enter(ann, town, bare([west, at(10_000, 1000), landmarks[1], east]))
     pass_a_night()
     expect totals(ann, town) == [some(19_027)]
   })
@@ -842,10 +824,10 @@ test "a landmark that's added across a barrier is named, and can be listed on th
     landmark = at(5000, 1080)
     (town, ann) = (post_town(plaza(route, [landmark])), sign_up("ann"))
     course = Course { route, barriers: [Segment { from: at(4000, 1040), to: at(6000, 1040) }] }
-    expect refusal_of(ann, town, course) == blocked_by_bending_to(0)
+    expect refusal_in_full(send(ann, town, course)) == blocked_by_bending_to(0)
 
     listed = Course { ..course, route: route[..3] + [landmark] + route[3..] }
-    expect verdict(ann, town, listed) == "accepted"
+    enter(ann, town, listed)
     pass_a_night()
     expect totals(ann, town) == [some(8000)]
   })
@@ -857,17 +839,17 @@ test "the first landmark at a spot is named, unless the stretch is blocked as it
     (town, ann) = (post_the_u([at(500, 15_000), at(600, 35_000), at(600, 35_000)]), sign_up("ann"))
     beside = Segment { from: at(600, 35_000), to: at(900, 35_000) }
     across = Segment { from: at(0, 25_000), to: at(1000, 25_000) }
-    expect refusal_of(ann, town, Course { route: far_route(), barriers: [beside] })
+    expect refusal_in_full(send(ann, town, Course { route: far_route(), barriers: [beside] }))
       == blocked_by_bending_to(1)
-    expect refusal_of(ann, town, Course { route: far_route(), barriers: [across] })
-      == "blocked route[0]: the way to the next point is within 30 cm of a curb or a barrier"
+    expect refusal_in_full(send(ann, town, Course { route: far_route(), barriers: [across] }))
+      == "422 blocked route[0]: the way to the next point is within 30 cm of a curb or a barrier"
   })
 }
 
 test "a route that misses a landmark is told how near it has to come" with scenarios {
   with_server(() => {
-    expect refusal_of(sign_up("ann"), post_the_u([at(601, 35_000)]), bare(far_route()))
-      == "missed_landmark route: it has to come within 100 cm of the town's landmarks[0]"
+    expect refusal_in_full(send(sign_up("ann"), post_the_u([at(601, 35_000)]), bare(far_route())))
+      == "422 missed_landmark route: it has to come within 100 cm of the town's landmarks[0]"
   })
 }
 
@@ -877,25 +859,26 @@ test "refusals keep their order, and count the points as they were sent" with sc
       (post_the_u([at(500, 35_000)]), post_the_u([at(601, 35_000)]), sign_up("ann"))
     across_east_rd = Segment { from: at(20_000, 25_000), to: at(21_000, 25_000) }
     blocked = Course { route: far_route(), barriers: [across_east_rd] }
-    expect verdict(ann, near, blocked) == "422 blocked route[2]"
-    expect verdict(ann, far, blocked) == "422 missed_landmark route"
+    expect refusal(send(ann, near, blocked)) == "422 blocked route[2]"
+    expect refusal(send(ann, far, blocked)) == "422 missed_landmark route"
 
     town = each(near, far)
-    expect verdict(ann, town, Course { ..blocked, barriers: List.filled(7, across_east_rd) })
+    expect refusal(send(ann, town, Course { ..blocked, barriers: List.filled(7, across_east_rd) }))
       == "422 too_many_barriers barriers"
-    expect verdict(ann, town, Course { ..blocked, barriers: one_barrier_course().barriers })
+    expect refusal(send(ann, town, Course { ..blocked, barriers: one_barrier_course().barriers }))
       == "422 barrier_too_long barriers[0]"
-    expect verdict(ann, town, bare([at(500, 501)] + far_route())) == "422 wrong_start route"
-    expect verdict(ann, town, bare(far_route() + [at(20_500, 501)])) == "422 wrong_finish route"
+    expect refusal(send(ann, town, bare([at(500, 501)] + far_route()))) == "422 wrong_start route"
+    expect refusal(send(ann, town, bare(far_route() + [at(20_500, 501)])))
+      == "422 wrong_finish route"
   })
 }
 
 test "a player who leaves takes their rows with them, and nobody else's" with scenarios {
   with_server(() => {
     (town, ann, bo) = (post_town(ladder()), sign_up("ann"), sign_up("bo"))
-    for player in [ann, bo] { _ = player.put("{town}/course", course_closing([5000])) }
+    for player in [ann, bo] { enter(player, town, course_closing([5000])) }
     pass_a_night()
-    _ = ann.put("{town}/course", course_closing([5000]))
+    enter(ann, town, course_closing([5000]))
     expect ann.call("DELETE", "/me", `{"password":"ann password"}`).status() == 204
     pass_a_night()
     expect standings_of(town) == ["1 bo +2323"] and stored_rows("unsealed").is_empty()
@@ -907,17 +890,15 @@ test "a player who leaves as their course is measured leaves nothing behind" wit
   set_time_limit(5m)
   with_server(() => {
     (town, ann, bo) = (post_town(ladder()), sign_up("ann"), sign_up("bo"))
-    _ = ann.put("{town}/course", course_closing([5000]))
+    enter(ann, town, course_closing([5000]))
     simulate(only: [], () => {
       _ = tasks.map_index(4, i => match i {
         0 => pass_a_night()
         1 => {
           expect ann.call("DELETE", "/me", `{"password":"ann password"}`).status() == 204
         }
-        2 => { _ = ann.put("{town}/course", course_closing([15_000])) }
-        else => {
-          expect bo.put("{town}/course", course_closing([5000])).status() == 200
-        }
+        2 => { _ = send(ann, town, course_closing([15_000])) }  // She may have left.
+        else => { _ = enter(bo, town, course_closing([5000])) }
       })
     })
 
@@ -934,7 +915,7 @@ test "anyone gets a town's map, and only its player gets a course's" with scenar
     expect map.header("content-type").starts_with("image/svg+xml")
     expect map.body.contains("&lt;Ladder &amp; Co&gt;") and map.body.contains("Mid Lane")
 
-    _ = ann.put("{town}/course", course_closing([5000]))
+    enter(ann, town, course_closing([5000]))
     path = "{town}/courses/2027-03-01/map.svg"
     expect ann.get(path).body.contains("Not measured yet")
     pass_a_night()
@@ -948,7 +929,7 @@ test "a course's map draws its openings, and its caption counts them if there ar
     with scenarios {
   with_server(() => {
     (town, ann) = (post_town(the_u()), sign_up("ann"))
-    var course = Course { route: far_route(), barriers: [] }
+    var course = bare(far_route())
     nights: List<(Size, Text)> = [
       (5, "99,857 cm short. With 5 openings closed: 138,123 cm"),
       (1, "19,876 cm short. With 1 opening closed: 138,123 cm"),
@@ -956,7 +937,7 @@ test "a course's map draws its openings, and its caption counts them if there ar
     ]
 
     for night, (count, ending) in nights {
-      _ = ann.put("{town}/course", json.encode(course))
+      enter(ann, town, course)
       pass_a_night()
       map = ann.get("{town}/courses/2027-03-0{night + 1}/map.svg").body
       expect map.contains("which is {ending}</text>")
@@ -979,7 +960,7 @@ test "barriers that are points close a street, and show on the map before and af
     town = post_town(Town { ..the_u(), max_barriers: 40, longest_barrier_cm: 0 })
     points = List.filled_by(19, i => at(10_500, 10_050 + 50 * i))
     (ann, barriers) = (sign_up("ann"), points.map(point => Segment { from: point, to: point }))
-    expect verdict(ann, town, Course { route: far_route(), barriers }) == "accepted"
+    enter(ann, town, Course { route: far_route(), barriers })
     for total in [none, some(58_131)] {
       map = ann.get("{town}/courses/2027-03-01/map.svg").body
       expect totals(ann, town) == [total] and barriers.all(barrier => shows_barrier(map, barrier))
@@ -992,7 +973,7 @@ test "a barrier of 1 cm shows as plainly as a point" with scenarios {
   with_server(() => {
     (town, ann) = (post_town(Town { ..the_u(), longest_barrier_cm: 2500 }), sign_up("ann"))
     barrier = Segment { from: at(10_500, 10_500), to: at(each(10_500, 10_501), 10_500) }
-    expect verdict(ann, town, Course { route: far_route(), barriers: [barrier] }) == "accepted"
+    enter(ann, town, Course { route: far_route(), barriers: [barrier] })
     expect shows_barrier(ann.get("{town}/courses/2027-03-01/map.svg").body, barrier)
   })
 }
@@ -1001,12 +982,12 @@ test "two players in one town each see their own course, map and measurement" wi
   with_server(() => {
     town = post_town(ladder())
     players: List<(TestClient, Coordinate)> = [(sign_up("ann"), 5000), (sign_up("bo"), 15_000)]
-    for (player, x) in players { _ = player.put("{town}/course", course_closing([x])) }
+    for (player, x) in players { enter(player, town, course_closing([x])) }
     pass_a_night()
     for (player, x) in players {
       (mine, map) = (player.get("{town}/courses"), player.get("{town}/courses/2027-03-01/map.svg"))
       expect mine.int_at("items.size") == 1
-        and mine.json_at("items.0.course") == course_closing([x])
+        and mine.json_at("items.0.course") == json.encode(course_closing([x]))
       expect mine.int_at("items.0.measurement.line.sections.0.to.x")
         == if x == 5000 { 970 } else { 10_030 }
       for (_, drawn) in players {
@@ -1022,7 +1003,7 @@ test "nobody else can tell that Ann has entered a course" with scenarios {
     _ = worlds.secretly(
       owner: ann,
       outsiders: [bo, anonymous()],
-      () => ann.put("{town}/course", course_closing([5000])),
+      () => send(ann, town, course_closing([5000])),
     )
   })
 }
@@ -1031,11 +1012,11 @@ test "nobody else can tell that Ann's course was measured, if it fell short" wit
   set_time_limit(5m)
   two_worlds.run(with_server, worlds => {
     (town, ann, bo) = (post_town(ladder()), sign_up("ann"), sign_up("bo"))
-    _ = bo.put("{town}/course", course_closing([5000]))
+    enter(bo, town, course_closing([5000]))
     _ = worlds.secretly(
       owner: ann,
       outsiders: [bo, log_in("measurer"), anonymous()],
-      () => ann.put("{town}/course", course_closing([])),
+      () => send(ann, town, course_closing([])),
     )
     pass_a_night()
   })
@@ -1048,8 +1029,8 @@ test "nobody else can tell which of two courses with the same score is Ann's" wi
     _ = worlds.secretly_either(
       owner: ann,
       outsiders: [bo, log_in("measurer"), anonymous()],
-      () => ann.put("{town}/course", course_closing([5000])),
-      () => ann.put("{town}/course", course_closing([15_000])),
+      () => send(ann, town, course_closing([5000])),
+      () => send(ann, town, course_closing([15_000])),
     )
     pass_a_night()
   })
@@ -1069,7 +1050,7 @@ fn with_a_town(scenario: fn()) {
 fn set_up_customer(name: Str) -> Customer {
   (player, spare) = (sign_up(name), log_in(name))
   town = "/towns/{player.get("/towns").text_at("items.0.id")}"
-  night = player.put("{town}/course", course_closing([1000 * name.size])).text_at("night")
+  night = send(player, town, course_closing([1000 * name.size])).text_at("night")
   _ = player.get("{town}/courses/{night}/map.svg")
   Customer {
     people: [player],
@@ -1125,9 +1106,9 @@ test "the only measurer can't leave, and a player can" with scenarios {
 test "the last measurer keeps their account, sessions, courses and standings" with scenarios {
   with_server(() => {
     (town, laptop, phone) = (post_town(ladder()), log_in("measurer"), log_in("measurer"))
-    _ = laptop.put("{town}/course", course_closing([5000]))
+    enter(laptop, town, course_closing([5000]))
     pass_a_night()
-    _ = laptop.put("{town}/course", course_closing([]))
+    enter(laptop, town, course_closing([]))
     expect laptop.call("DELETE", "/me", `{"password":"measurer password"}`).status() == 409
     if each(false, true) {
       kill()
@@ -1164,7 +1145,7 @@ test "a measurer's old session needs the password, whether or not they're the la
 test "a measurer hands over to a new name, and takes their rows with them" with scenarios {
   with_server(() => {
     (town, measurer, ann) = (post_town(ladder()), log_in("measurer"), sign_up("ann"))
-    for player in [measurer, ann] { _ = player.put("{town}/course", course_closing([5000])) }
+    for player in [measurer, ann] { enter(player, town, course_closing([5000])) }
     restart_with_measurer("ann")
     expect measurer.delete("/me").status() == 409
     restart_with_measurer("heir")

@@ -6,6 +6,9 @@ import ./town { Landmark, Street, Town }
 
 pub fn at(x: Coordinate, y: Coordinate) -> Point { Point { x, y } }
 
+// A course with no barriers.
+pub fn bare(route: Route) -> Course { Course { route, barriers: [] } }
+
 // Streets 10 m wide round two blocks. The start and the finish are at the ends of Low Road.
 //
 //     +----------- High Road -----------+
@@ -45,6 +48,11 @@ pub fn high_route() -> Route {
 
 // Closes Low Road.
 pub fn across_low_road(x: Coordinate) -> Segment { Segment { from: at(x, 0), to: at(x, 1000) } }
+
+// The high route, with Low Road closed at each of these distances from the west.
+pub fn course_closing(xs: [Coordinate]) -> Course {
+  Course { route: high_route(), barriers: xs.map(x => across_low_road(x)) }
+}
 
 // README.md's town and course. The course's barriers are 1,200 and 1,800 cm long.
 pub const example_town_json: Str = embed "../examples/town.json"
