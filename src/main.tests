@@ -6,8 +6,8 @@ import tasks
 import server/access_test { Customer }
 import server/request_search
 import server/scenarios {
-  Reply, TestClient, anonymous, as_user, becomes_true, day, kill, move_clock, set_disk_fault, start,
-  stored_rows, wait,
+  DiskFault, Reply, TestClient, anonymous, as_user, becomes_true, day, kill, move_clock,
+  set_disk_fault, start, stored_rows, wait,
 }
 import server/two_worlds
 import ./advice { Advice }
@@ -26,6 +26,19 @@ fn with_server(scenario: fn()) {
     settings: ["MEASURER_NAME=measurer", "MEASURER_PASSWORD=measurer password"],
     scenario,
   )
+}
+
+// Runs the server on the files that an earlier version saved in a scene, a day and an hour after
+// that scene began.
+fn with_old_data(files: [(Str, [u8])], disk: DiskFault = :ok, scenario: fn()) {
+  scenarios.run(main, autostart: false, () => {
+    for (name, contents) in files { scenarios.write_file("data/{name}", contents) }
+    move_clock(day + 1h)
+    set_disk_fault(disk)
+    start([])
+    expect becomes_true(1m, () => anonymous().get("/healthz").end is :status(200))
+    scenario()
+  })
 }
 
 fn sign_up(name: Str) -> TestClient {
@@ -122,6 +135,11 @@ test "a limit that isn't a whole number from 0 to 1,500,000 is refused" with sce
 // Returns the town's path.
 fn post_town(town: Town) -> Text {
   "/towns/{log_in("measurer").post("/towns", json.encode(town)).text_at("id")}"
+}
+
+// The path of one of the towns, of which the newest is 0.
+fn listed_town(reader: TestClient, index: Size) -> Text {
+  "/towns/{reader.get("/towns").text_at("items.{index}.id")}"
 }
 
 test "anyone can read a town after a crash, and the newest is listed first" with scenarios {
@@ -501,13 +519,8 @@ const data_before_turns: [(Str, [u8])] = embed "../test/before_turns/"
 
 test "courses that were sealed before towns took turns take them, and are each measured once"
     with scenarios {
-  scenarios.run(main, autostart: false, () => {
-    for (name, contents) in data_before_turns { scenarios.write_file("data/{name}", contents) }
-    move_clock(day + 1h)
-    set_disk_fault(:slow(1s))
-    start([])
-    expect becomes_true(1m, () => anonymous().get("/healthz").end is :status(200))
-    towns = [0, 1].map(i => "/towns/{anonymous().get("/towns").text_at("items.{i}.id")}")
+  with_old_data(data_before_turns, disk: :slow(1s), () => {
+    towns = [0, 1].map(i => listed_town(anonymous(), i))
     expect_to_take_turns(towns)
 
     set_disk_fault(:ok)
@@ -607,15 +620,12 @@ test "a standing has the night, length, barriers and turns of its own course" wi
 // The program wrote this in a scene, before towns had `longest_barrier_cm`. The log's padding has
 // been cut off. Ann and Bo each entered the one-barrier course in Six Crossings. Hers was measured
 // on the first night, and his is waiting for the second.
-const old_data: [(Str, [u8])] = embed "../test/before_length_limit/"
+const data_before_length_limit: [(Str, [u8])] = embed "../test/before_length_limit/"
 
 test "a town that was saved with no limit on a barrier's length is played without one"
     with scenarios {
-  scenarios.run(main, autostart: false, () => {
-    for (name, contents) in old_data { scenarios.write_file("data/{name}", contents) }
-    move_clock(day + 1h)
-    start([])
-    town = "/towns/{anonymous().get("/towns").text_at("items.0.id")}"
+  with_old_data(data_before_length_limit, () => {
+    town = listed_town(anonymous(), 0)
     expect anonymous().get(town).json_at("town") == json.encode(six_crossings())
     expect anonymous().get(town).json_at("town.longest_barrier_cm") == "null"
     expect anonymous().get("{town}/map.svg").body.contains("up to 6 barriers of any length")
@@ -680,11 +690,8 @@ fn with_barriers_last(map: Str) -> Text {
 }
 
 test "an old measurement shows no advice, and a course that was waiting gets it" with scenarios {
-  scenarios.run(main, autostart: false, () => {
-    for (name, contents) in data_before_advice { scenarios.write_file("data/{name}", contents) }
-    move_clock(day + 1h)
-    start([])
-    town = "/towns/{anonymous().get("/towns").text_at("items.0.id")}"
+  with_old_data(data_before_advice, () => {
+    town = listed_town(anonymous(), 0)
     (ann, bo) = (log_in("ann"), log_in("bo"))
     expect totals(bo, town) == [none]
     pass_a_night()
@@ -1049,7 +1056,7 @@ fn with_a_town(scenario: fn()) {
 // A course has no text, so a leak is recognized by its numbers. Each name's barrier is elsewhere.
 fn set_up_customer(name: Str) -> Customer {
   (player, spare) = (sign_up(name), log_in(name))
-  town = "/towns/{player.get("/towns").text_at("items.0.id")}"
+  town = listed_town(player, 0)
   night = send(player, town, course_closing([1000 * name.size])).text_at("night")
   _ = player.get("{town}/courses/{night}/map.svg")
   Customer {
