@@ -1,5 +1,5 @@
-// These tests run the real server on a simulated network, disk and clock. Each begins on Monday
-// 2027-03-01, just after 09:00 UTC.
+// The steps that the tests in scenes/ share. Those run the real server on a simulated network, disk
+// and clock, and each begins on Monday 2027-03-01, just after 09:00 UTC.
 import json
 import random
 import tasks
@@ -15,12 +15,12 @@ import ./course { Course, Route }
 import ./geometry { Coordinate, Point, Segment }
 import ./picture { shows_barrier }
 import ./samples {
-  at, bare, course_closing, example_course, example_town, example_town_json, far_route, high_route,
-  ladder, ladder_with_sights, one_barrier_course, plaza, six_crossings, the_u, with_landmarks_at,
+  at, bare, course_closing, example_course, example_town, far_route, high_route, ladder,
+  ladder_with_sights, one_barrier_course, plaza, six_crossings, the_u, with_landmarks_at,
 }
 import ./town { BarrierLength, Street, Town }
 
-fn with_server(scenario: fn()) {
+pub fn with_server(scenario: fn()) {
   scenarios.run(
     main,
     settings: ["MEASURER_NAME=measurer", "MEASURER_PASSWORD=measurer password"],
@@ -30,7 +30,7 @@ fn with_server(scenario: fn()) {
 
 // Runs the server on the files that an earlier version saved in a scene, a day and an hour after
 // that scene began.
-fn with_old_data(files: [(Str, [u8])], disk: DiskFault = :ok, scenario: fn()) {
+pub fn with_old_data(files: [(Str, [u8])], disk: DiskFault = :ok, scenario: fn()) {
   scenarios.run(main, autostart: false, () => {
     for (name, contents) in files { scenarios.write_file("data/{name}", contents) }
     move_clock(day + 1h)
@@ -41,133 +41,81 @@ fn with_old_data(files: [(Str, [u8])], disk: DiskFault = :ok, scenario: fn()) {
   })
 }
 
-fn sign_up(name: Str) -> TestClient {
+pub fn sign_up(name: Str) -> TestClient {
   as_user(name).with_login(anonymous().post("/join", "name={name}&password={name}+password", :form))
 }
 
-fn log_in(name: Str) -> TestClient {
+pub fn log_in(name: Str) -> TestClient {
   as_user(name)
     .with_login(anonymous().post("/login", "name={name}&password={name}+password", :form))
 }
 
+// Returns the town's path.
+pub fn post_town(town: Town) -> Text {
+  "/towns/{log_in("measurer").post("/towns", json.encode(town)).text_at("id")}"
+}
+
+// The path of one of the towns, of which the newest is 0.
+pub fn listed_town(reader: TestClient, index: Size) -> Text {
+  "/towns/{reader.get("/towns").text_at("items.{index}.id")}"
+}
+
 // Sends a course, whatever comes of it.
-fn send(player: TestClient, town: Str, course: Course) -> Reply {
+pub fn send(player: TestClient, town: Str, course: Course) -> Reply {
   player.put("{town}/course", json.encode(course))
 }
 
 // Sends a course that has to be accepted, and returns it as the reply has it.
-fn enter(player: TestClient, town: Str, course: Course) -> ignorable Course {
+pub fn enter(player: TestClient, town: Str, course: Course) -> ignorable Course {
   reply = send(player, town, course)
   expect reply.status() == 200
   json.decode<Course>(reply.json_at("course"))
 }
 
 // A refusal's status, code and field, as in "422 blocked route[2]".
-fn refusal(reply: Reply) -> Text {
+pub fn refusal(reply: Reply) -> Text {
   "{reply.status()} {reply.text_at("error")} {reply.text_at("field")}"
 }
 
 // The same, and then the rest of its message, which has to begin with that field.
-fn refusal_in_full(reply: Reply) -> Text {
+pub fn refusal_in_full(reply: Reply) -> Text {
   (field, message) = (reply.text_at("field"), reply.text_at("message"))
   expect message.starts_with(field)
   "{refusal(reply)}{message.trim_prefix(field)}"
 }
 
-test "a measurer posts a town for a week, and a player can't" with scenarios {
-  with_server(() => {
-    town = json.encode(ladder())
-    posted = log_in("measurer").post("/towns", town)
-    expect posted.status() == 201 and posted.json_at("town") == town
-    expect posted.text_at("closes_at") == "2027-03-08T00:00:00.000Z"
-    expect sign_up("ann").post("/towns", town).status() == 403
-    expect anonymous().post("/towns", town).status() == 401
+// Goes on to the same time tomorrow, and lets the night's work finish.
+pub fn pass_a_night() {
+  move_clock(day)
+  wait(5s)
+}
+
+// The length of each of the player's courses, or none for one that hasn't been measured.
+pub fn totals(player: TestClient, town: Str) -> List<Int?> {
+  mine = player.get("{town}/courses")
+  List.filled_by(mine.int_at("items.size"), i => {
+    if mine.json_at("items.{i}.measurement") == "null" { return none }
+    some(mine.int_at("items.{i}.measurement.line.total_cm"))
   })
 }
 
-test "a street with no width, or off the map, is refused" with scenarios {
-  with_server(() => {
-    for east in [0, 1_000_001] {
-      town = json.encode(ladder()).replace(`"east":1000,`, "\"east\":{east},")
-      expect log_in("measurer").post("/towns", town).status() == 400
-    }
-  })
+pub fn advice_of(player: TestClient, town: Str, night: Size) -> Advice {
+  json.decode<Advice>(player.get("{town}/courses").json_at("items.{night}.measurement.advice"))
 }
 
-// The example town, with any JSON at all as its limit.
-fn example_json_with_limit(limit: Str) -> Text {
-  example_town_json.replace(`"max_barriers"`, "\"longest_barrier_cm\": {limit}, \"max_barriers\"")
-}
-
-test "a town shows its limit on a barrier's length, which is 2,500 cm by default" with scenarios {
-  with_server(() => {
-    measurer = log_in("measurer")
-    towns: List<(Text, Int)> = [
-      (example_town_json, 2500),
-      (example_json_with_limit("null"), 2500),
-      (example_json_with_limit("0"), 0),
-      (example_json_with_limit("1500000"), 1_500_000),
-    ]
-
-    for (town, cm) in towns {
-      posted = measurer.post("/towns", town)
-      path = "/towns/{posted.text_at("id")}"
-      expect posted.int_at("town.longest_barrier_cm") == cm
-      expect anonymous().get(path).int_at("town.longest_barrier_cm") == cm
-      map = anonymous().get("{path}/map.svg")
-      expect map.body.contains("with up to 6 barriers of at most {cm.with_commas()} cm")
-    }
-  })
-}
-
-test "a limit that isn't a whole number from 0 to 1,500,000 is refused" with scenarios {
-  with_server(() => {
-    measurer = log_in("measurer")
-    for limit in ["-1", "1.5", "1500001", "99999999999999999999", `"2500"`, "true", "[]"] {
-      reply = measurer.post("/towns", example_json_with_limit(limit))
-      expect (reply.status(), reply.text_at("field")) == (400, "longest_barrier_cm")
+// Every page of the standings, with a line such as "1 ann +123" for each player.
+pub fn standings_of(town: Str) -> List<Text> {
+  var lines = List<Text>(), from = ""
+  loop {
+    page = anonymous().get("{town}/standings?limit=2&from={from}")
+    for i in 0..page.int_at("items.size") {
+      (rank, over_cm) = (page.int_at("items.{i}.rank"), page.int_at("items.{i}.over_cm"))
+      lines.push("{rank} {page.text_at("items.{i}.player")} +{over_cm}")
     }
 
-    expect stored_rows("weeks").is_empty()
-  })
-}
-
-// Returns the town's path.
-fn post_town(town: Town) -> Text {
-  "/towns/{log_in("measurer").post("/towns", json.encode(town)).text_at("id")}"
-}
-
-// The path of one of the towns, of which the newest is 0.
-fn listed_town(reader: TestClient, index: Size) -> Text {
-  "/towns/{reader.get("/towns").text_at("items.{index}.id")}"
-}
-
-test "anyone can read a town after a crash, and the newest is listed first" with scenarios {
-  with_server(() => {
-    path = post_town(ladder())
-    _ = post_town(Town { ..ladder(), name: "Next week" })
-    kill()
-    start([])
-    expect anonymous().get(path).json_at("town") == json.encode(ladder())
-    expect anonymous().get("/towns/nowhere").status() == 404
-
-    first = anonymous().get("/towns?limit=1")
-    expect first.text_at("items.0.name") == "Next week"
-    expect anonymous().get("/towns?from={first.text_at("next")}").text_at("items.0.name")
-      == "Ladder"
-  })
-}
-
-test "a town that can't be run is refused, with the place at fault" with scenarios {
-  with_server(() => {
-    measurer = log_in("measurer")
-    indoors = Town { ..ladder(), finish: at(5000, 3000) }
-    expect refusal(measurer.post("/towns", json.encode(indoors))) == "422 off_street finish"
-
-    two_roads = Town { ..ladder_with_sights(), streets: copy ladder().streets[..2] }
-    expect refusal(measurer.post("/towns", json.encode(two_roads)))
-      == "422 unreachable landmarks[0]"
-  })
+    if page.json_at("next") == "null" { return lines }
+    from = page.text_at("next")
+  }
 }
 
 test "a later course replaces tonight's, and only its player sees it" with scenarios {
@@ -291,21 +239,6 @@ test "a town takes courses until its seventh midnight" with scenarios {
     move_clock(1m)
     late = send(ann, town, course_closing([]))
     expect late.status() == 409 and late.text_at("error") == "closed"
-  })
-}
-
-// Goes on to the same time tomorrow, and lets the night's work finish.
-fn pass_a_night() {
-  move_clock(day)
-  wait(5s)
-}
-
-// The length of each of the player's courses, or none for one that hasn't been measured.
-fn totals(player: TestClient, town: Str) -> List<Int?> {
-  mine = player.get("{town}/courses")
-  List.filled_by(mine.int_at("items.size"), i => {
-    if mine.json_at("items.{i}.measurement") == "null" { return none }
-    some(mine.int_at("items.{i}.measurement.line.total_cm"))
   })
 }
 
@@ -534,20 +467,6 @@ test "courses that were sealed before towns took turns take them, and are each m
   })
 }
 
-fn standings_of(town: Str) -> List<Text> {
-  var lines = List<Text>(), from = ""
-  loop {
-    page = anonymous().get("{town}/standings?limit=2&from={from}")
-    for i in 0..page.int_at("items.size") {
-      (rank, over_cm) = (page.int_at("items.{i}.rank"), page.int_at("items.{i}.over_cm"))
-      lines.push("{rank} {page.text_at("items.{i}.player")} +{over_cm}")
-    }
-
-    if page.json_at("next") == "null" { return lines }
-    from = page.text_at("next")
-  }
-}
-
 test "each player's best qualifying course of the week is ranked" with scenarios {
   with_server(() => {
     (town, other_town) = (post_town(ladder()), post_town(ladder()))
@@ -642,10 +561,6 @@ test "a town that was saved with no limit on a barrier's length is played withou
       expect anonymous().get("{town}/standings").int_at("items.{i}.barriers") == 1
     }
   })
-}
-
-fn advice_of(player: TestClient, town: Str, night: Size) -> Advice {
-  json.decode<Advice>(player.get("{town}/courses").json_at("items.{night}.measurement.advice"))
 }
 
 test "a player closes all five cross streets after one night, and qualifies on the next"
