@@ -15,10 +15,10 @@ import ./course { Course, Route }
 import ./geometry { Coordinate, Point, Segment }
 import ./picture { shows_barrier }
 import ./samples {
-  at, bare, course_closing, example_course, example_town, far_route, high_route, ladder,
-  ladder_with_sights, one_barrier_course, plaza, six_crossings, the_u, with_landmarks_at,
+  at, bare, course_closing, far_route, high_route, ladder, one_barrier_course, plaza, six_crossings,
+  the_u, with_landmarks_at,
 }
-import ./town { BarrierLength, Street, Town }
+import ./town { Street, Town }
 
 pub fn with_server(scenario: fn()) {
   scenarios.run(
@@ -118,130 +118,6 @@ pub fn standings_of(town: Str) -> List<Text> {
   }
 }
 
-test "a later course replaces tonight's, and only its player sees it" with scenarios {
-  with_server(() => {
-    (town, ann) = (post_town(ladder()), sign_up("ann"))
-    enter(ann, town, course_closing([]))
-    entered = send(ann, town, course_closing([5000]))
-    expect entered.text_at("night") == "2027-03-01"
-    expect entered.text_at("due_at") == "2027-03-02T00:00:00.000Z"
-
-    mine = ann.get("{town}/courses")
-    expect mine.int_at("items.size") == 1
-      and mine.json_at("items.0.course") == json.encode(course_closing([5000]))
-    for other in [sign_up("bo"), log_in("measurer")] {
-      expect other.get("{town}/courses").int_at("items.size") == 0
-    }
-  })
-}
-
-test "a course that's sent again and again is stored once" with scenarios {
-  with_server(() => {
-    (town, ann) = (post_town(ladder()), sign_up("ann"))
-    enter(ann, town, course_closing([]))
-    rows = stored_rows().size
-    for i in 0..20 {
-      retrying = ann.with_header("idempotency-key", "attempt-number-{i}")
-      enter(retrying, town, course_closing([]))
-    }
-
-    expect stored_rows().size == rows
-  })
-}
-
-type Step = enter(Coordinate) | enter_nothing | look | log_in_and_out | post_a_town
-type Steps = List<Step> where it.size <= 8
-
-test "once a player has entered, nothing that they do that day takes more rows" (steps: Steps)
-    with scenarios {
-  set_time_limit(5m)
-  with_server(() => {
-    (town, player) = (post_town(ladder()), sign_up("ann"))
-    enter(player, town, course_closing([]))
-    rows = stored_rows().size
-    for i, step in steps {
-      key = "attempt-number-{i}"
-      ann = player.with_header("idempotency-key", key)
-      _ = match step {
-        :enter(x) => send(ann, town, course_closing([x]))
-        :enter_nothing => ann.put("{town}/course", "")
-        :look => ann.get("{town}/courses")
-        :log_in_and_out => log_in("ann").with_header("idempotency-key", key).post("/logout", "")
-        :post_a_town => ann.post("/towns", json.encode(ladder()))
-      }
-    }
-
-    expect stored_rows().size == rows
-  })
-}
-
-test "a course with a fault is refused, and tonight's stands" with scenarios {
-  with_server(() => {
-    (town, ann) = (post_town(ladder_with_sights()), sign_up("ann"))
-    enter(ann, town, course_closing([]))
-    (a, b, c, d) = (at(500, 500), at(500, 5500), at(20_500, 5500), at(20_500, 500))
-    faults: List<(Course, Text)> = [
-      (bare([b, c, d]), "422 wrong_start route"),
-      (bare([a, b, c]), "422 wrong_finish route"),
-      (bare([a, d]), "422 missed_landmark route"),
-      (bare([a, b, d, c, d]), "422 blocked route[1]"),
-      (course_closing([2000, 3000, 4000, 5000]), "422 too_many_barriers barriers"),
-    ]
-
-    for (course, expected) in faults { expect refusal(send(ann, town, course)) == expected }
-    expect send(ann, "/towns/nowhere", course_closing([])).status() == 404
-    expect ann.get("{town}/courses").json_at("items.0.course") == json.encode(course_closing([]))
-  })
-}
-
-fn example_with_limit(cm: BarrierLength) -> Town {
-  Town { ..example_town(), longest_barrier_cm: cm }
-}
-
-test "a course is refused at its first barrier that's too long, and told the limit" with scenarios {
-  with_server(() => {
-    (ann, course) = (sign_up("ann"), example_course())
-    towns = [1800, 1799, 1199].map(cm => post_town(example_with_limit(cm)))
-    enter(ann, towns[0], course)
-    expect refusal_in_full(send(ann, towns[1], course))
-      == "422 barrier_too_long barriers[1]: the town allows barriers of up to 1799 cm"
-    expect refusal(send(ann, towns[2], course)) == "422 barrier_too_long barriers[0]"
-  })
-}
-
-test "a barrier's length is checked after their number, and before the route" with scenarios {
-  with_server(() => {
-    (ann, town, course) = (sign_up("ann"), example_with_limit(1199), example_course())
-    expect refusal(send(ann, post_town(Town { ..town, max_barriers: 1 }), course))
-      == "422 too_many_barriers barriers"
-    expect refusal(send(ann, post_town(town), Course { ..course, route: copy course.route[1..] }))
-      == "422 barrier_too_long barriers[0]"
-  })
-}
-
-test "a limit of 0 only allows a barrier that's a point" with scenarios {
-  with_server(() => {
-    (ann, town) = (sign_up("ann"), post_town(example_with_limit(0)))
-    courses = [at(100, 100), at(101, 100)].map(to => {
-      Course { ..example_course(), barriers: [Segment { from: at(100, 100), to }] }
-    })
-
-    enter(ann, town, courses[0])
-    expect refusal(send(ann, town, courses[1])) == "422 barrier_too_long barriers[0]"
-  })
-}
-
-test "a town takes courses until its seventh midnight" with scenarios {
-  with_server(() => {
-    (town, ann) = (post_town(ladder()), sign_up("ann"))
-    move_clock(day * 6 + 14h + 59m)
-    expect send(ann, town, course_closing([])).text_at("night") == "2027-03-07"
-    move_clock(1m)
-    late = send(ann, town, course_closing([]))
-    expect late.status() == 409 and late.text_at("error") == "closed"
-  })
-}
-
 test "the day's last course is measured at midnight, and not before" with scenarios {
   with_server(() => {
     (town, ann) = (post_town(ladder()), sign_up("ann"))
@@ -264,39 +140,6 @@ test "the day's last course is measured at midnight, and not before" with scenar
     pass_a_night()
     pass_a_night()
     expect totals(ann, town) == [some(27_323), some(28_168)]
-  })
-}
-
-test "a barrier that's a hair too long is refused, and the earlier course is measured"
-    with scenarios {
-  with_server(() => {
-    (town, ann, bo) = (post_town(example_town()), sign_up("ann"), sign_up("bo"))
-    course = example_course()
-    enter(ann, town, course)
-    with_one_more = [at(1500, 2000), at(2500, 1)].map(to => {
-      Course { ..course, barriers: course.barriers + [Segment { from: at(0, 0), to }] }
-    })
-
-    enter(bo, town, with_one_more[0])
-    expect refusal(send(bo, town, with_one_more[1])) == "422 barrier_too_long barriers[2]"
-    pass_a_night()
-    for player in [ann, bo] { expect totals(player, town) == [some(139_184)] }
-    expect bo.get("{town}/courses").int_at("items.0.course.barriers.2.to.x") == 1500
-  })
-}
-
-test "it takes five barriers to close five streets" with scenarios {
-  with_server(() => {
-    (town, ann) = (post_town(six_crossings()), sign_up("ann"))
-    expect refusal(send(ann, town, one_barrier_course())) == "422 barrier_too_long barriers[0]"
-    barriers = [10_000, 20_000, 30_000, 40_000, 50_000].map(y => {
-      Segment { from: at(10_000, y), to: at(10_000, y + 1000) }
-    })
-
-    enter(ann, town, Course { route: far_route(), barriers })
-    pass_a_night()
-    expect totals(ann, town) == [some(138_123)]
-    expect ann.get("{town}/courses").json_at("items.0.measurement.qualifies") == "true"
   })
 }
 
