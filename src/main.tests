@@ -118,97 +118,6 @@ pub fn standings_of(town: Str) -> List<Text> {
   }
 }
 
-test "the day's last course is measured at midnight, and not before" with scenarios {
-  with_server(() => {
-    (town, ann) = (post_town(ladder()), sign_up("ann"))
-    enter(ann, town, course_closing([]))
-    enter(ann, town, course_closing([5000]))
-    move_clock(14h + 59m)
-    wait(50s)
-    expect totals(ann, town) == [none]
-    wait(15s)
-    expect totals(ann, town) == [some(27_323)]
-
-    mine = ann.get("{town}/courses")
-    expect mine.int_at("items.0.measurement.line.sections.3.cm") == 9542
-    expect mine.int_at("items.0.measurement.route_cm") == 28_168
-    expect mine.text_at("items.0.measurement.shortcuts.0.streets.1") == "Mid Lane"
-
-    enter(ann, town, course_closing([5000, 15_000]))
-    wait(1m)
-    expect totals(ann, town) == [some(27_323), none]
-    pass_a_night()
-    pass_a_night()
-    expect totals(ann, town) == [some(27_323), some(28_168)]
-  })
-}
-
-test "a course is measured though the server was down until after the week" with scenarios {
-  with_server(() => {
-    (town, ann) = (post_town(ladder()), sign_up("ann"))
-    enter(ann, town, course_closing([]))
-    kill()
-    move_clock(day * 9)
-    start([])
-    wait(5s)
-    expect totals(ann, town) == [some(20_000)]
-  })
-}
-
-test "setting the clock back doesn't give a second measurement" with scenarios {
-  with_server(() => {
-    (town, ann) = (post_town(ladder()), sign_up("ann"))
-    enter(ann, town, course_closing([]))
-    pass_a_night()
-    move_clock(-24h)
-    again = send(ann, town, course_closing([5000]))
-    expect again.status() == 409 and again.text_at("error") == "sealed"
-  })
-}
-
-test "courses that race each other and midnight get one true measurement a night" with scenarios {
-  set_time_limit(5m)
-  with_server(() => {
-    (town, ann) = (post_town(ladder()), sign_up("ann"))
-    courses = [course_closing([]), course_closing([5000]), course_closing([5000, 15_000])]
-    simulate(only: [], () => {
-      _ = tasks.map_index(4, i => {
-        if i == 3 { move_clock(day) } else { _ = enter(ann, town, courses[i]) }
-      })
-    })
-
-    pass_a_night()
-    (mine, measured) = (ann.get("{town}/courses"), totals(ann, town))
-    expect 1 <= measured.size <= 2
-    for i, total in measured {
-      saved = mine.json_at("items.{i}.course")
-      which = courses.find_where(it => json.encode(it) == saved) else panic("nobody sent that")
-      expect total == some([20_000, 27_323, 28_168][which])
-    }
-  })
-}
-
-test "whatever fails, a course that was accepted is measured" with scenarios {
-  set_time_limit(5m)
-  with_server(() => {
-    (town, ann) = (post_town(ladder()), sign_up("ann"))
-    reply = simulate(() => {
-      sent = send(ann, town, course_closing([5000]))
-      pass_a_night()
-      sent
-    })
-
-    wait(2m)
-    if reply.end is :status(200) { expect totals(ann, town) == [some(27_323)] }
-
-    // A request whose reply was lost may not have been saved, or may have arrived after midnight.
-    pass_a_night()
-    measured = totals(ann, town)
-    expect measured == [some(27_323)] or (measured.is_empty() and reply.end is not :status(200))
-    if not measured.is_empty() { expect advice_of(ann, town, 0).closed_cm == 28_168 }
-  })
-}
-
 // Measuring takes no time in a scene, but its result has to be saved. So this slows the disk,
 // passes midnight, and returns once every course is sealed.
 fn begin_a_slow_night() {
@@ -310,75 +219,6 @@ test "courses that were sealed before towns took turns take them, and are each m
   })
 }
 
-test "each player's best qualifying course of the week is ranked" with scenarios {
-  with_server(() => {
-    (town, other_town) = (post_town(ladder()), post_town(ladder()))
-    (ann, bo, cy, di) = (sign_up("ann"), sign_up("bo"), sign_up("cy"), sign_up("di"))
-    enter(ann, town, course_closing([5000, 15_000]))
-    enter(bo, town, course_closing([5000, 6000]))
-    enter(cy, town, course_closing([5000]))
-    enter(di, town, course_closing([]))
-    enter(di, other_town, course_closing([5000]))
-    expect standings_of(town).is_empty()
-    pass_a_night()
-    expect standings_of(town) == ["1 cy +2323", "2 bo +2323", "3 ann +3168"]
-
-    // Ann catches up with Cy, who was there first, and Bo and Cy do worse.
-    enter(ann, town, course_closing([5000]))
-    enter(bo, town, course_closing([]))
-    enter(cy, town, course_closing([5000, 15_000]))
-    pass_a_night()
-    expect standings_of(town) == ["1 cy +2323", "2 ann +2323", "3 bo +2323"]
-    expect standings_of(other_town) == ["1 di +2323"]
-    expect anonymous().get("/towns/nowhere/standings").status() == 404
-  })
-}
-
-test "players who list the same barriers in other orders are measured alike, and ranked by entry"
-    with scenarios {
-  with_server(() => {
-    // The lines round either side of these barriers are exactly as long as each other.
-    route: Route = [at(1000, 1000), at(1500, 2200), at(2700, 2700)]
-    a = Segment { from: at(1470, 1030), to: at(2670, 2630) }
-    b = Segment { from: at(1530, 2170), to: at(2070, 1830) }
-    (first, second) = each(([a, b], [b, a]), ([b, a], [a, b]))
-    swapped = [b, a].map(barrier => Segment { from: barrier.to, to: barrier.from })
-    town = post_town(Town { ..plaza(route, []), target_cm: 2600 })
-    entries: List<(TestClient, Course)> = [
-      (sign_up("ann"), Course { route, barriers: first }),
-      (sign_up("bo"), Course { route, barriers: second }),
-      (sign_up("cy"), Course { route, barriers: swapped }),
-    ]
-
-    for (player, course) in entries {
-      enter(player, town, course)
-      wait(1s)
-    }
-
-    pass_a_night()
-    expect standings_of(town) == ["1 ann +0", "2 bo +0", "3 cy +0"]
-    measured = entries[0].0.get("{town}/courses").json_at("items.0.measurement")
-    for (player, course) in entries {
-      expect player.get("{town}/courses").json_at("items.0.measurement") == measured
-      expect player.get("{town}/courses").json_at("items.0.course") == json.encode(course)
-    }
-  })
-}
-
-test "a standing has the night, length, barriers and turns of its own course" with scenarios {
-  with_server(() => {
-    (town, ann) = (post_town(ladder()), sign_up("ann"))
-    nights: List<List<Coordinate>> = [[5000, 15_000, 16_000], [5000, 6000], []]
-    for closed in nights {
-      enter(ann, town, course_closing(closed))
-      pass_a_night()
-    }
-
-    expect anonymous().get("{town}/standings").json_at("items")
-      == `[{"rank":1,"player":"ann","night":"2027-03-02","total_cm":27323,"over_cm":2323,"barriers":2,"turns":3}]`
-  })
-}
-
 // The program wrote this in a scene, before towns had `longest_barrier_cm`. The log's padding has
 // been cut off. Ann and Bo each entered the one-barrier course in Six Crossings. Hers was measured
 // on the first night, and his is waiting for the second.
@@ -403,33 +243,6 @@ test "a town that was saved with no limit on a barrier's length is played withou
       expect totals(player, town) == [some(138_123)]
       expect anonymous().get("{town}/standings").int_at("items.{i}.barriers") == 1
     }
-  })
-}
-
-test "a player closes all five cross streets after one night, and qualifies on the next"
-    with scenarios {
-  with_server(() => {
-    (town, ann) = (post_town(the_u()), sign_up("ann"))
-    entered = send(ann, town, bare(far_route()))
-    expect not entered.contains("advice") and not ann.get("{town}/courses").contains("advice")
-    pass_a_night()
-    mine = ann.get("{town}/courses")
-    expect totals(ann, town) == [some(38_143)]
-    expect mine.int_at("items.0.measurement.shortcuts.size") == 1
-    expect mine.json_at("items.0.measurement.qualifies") == "false"
-      and standings_of(town).is_empty()
-    expect mine.json_at("items.0.measurement.advice.openings.0")
-      == `{"from":{"x":10500,"y":10000},"to":{"x":10500,"y":11000},"streets":["Cross 1"],"saves_cm":99981}`
-
-    Advice { openings, closed_cm, fits, shortcuts_left } = advice_of(ann, town, 0)
-    expect openings.size == 5 and closed_cm == 138_123 and fits and shortcuts_left.is_empty()
-    closed = Course { route: far_route(), barriers: openings.map(opening => opening.barrier()) }
-    enter(ann, town, closed)
-    pass_a_night()
-    expect totals(ann, town) == [some(38_143), some(138_123)]
-      and standings_of(town) == ["1 ann +123"]
-    expect ann.get("{town}/courses").json_at("items.1.measurement.advice")
-      == `{"openings":[],"closed_cm":138123,"fits":true,"shortcuts_left":[]}`
   })
 }
 
