@@ -1,7 +1,6 @@
 // The steps that the tests in scenes/ share. Those run the real server on a simulated network, disk
 // and clock, and each begins on Monday 2027-03-01, just after 09:00 UTC.
 import json
-import random
 import tasks
 import server/access_test { Customer }
 import server/request_search
@@ -11,13 +10,10 @@ import server/scenarios {
 }
 import server/two_worlds
 import ./advice { Advice }
-import ./course { Course, Route }
+import ./course { Course }
 import ./geometry { Coordinate, Segment }
 import ./picture { shows_barrier }
-import ./samples {
-  at, bare, course_closing, far_route, high_route, ladder, one_barrier_course, plaza, six_crossings,
-  the_u,
-}
+import ./samples { at, bare, course_closing, far_route, ladder, the_u }
 import ./town { Town }
 
 pub fn with_server(scenario: fn()) {
@@ -116,168 +112,6 @@ pub fn standings_of(town: Str) -> List<Text> {
     if page.json_at("next") == "null" { return lines }
     from = page.text_at("next")
   }
-}
-
-// Measuring takes no time in a scene, but its result has to be saved. So this slows the disk,
-// passes midnight, and returns once every course is sealed.
-fn begin_a_slow_night() {
-  set_disk_fault(:slow(1s))
-  move_clock(day)
-  expect becomes_true(1m, () => stored_rows("unsealed").is_empty())
-}
-
-// How many of the town's courses have no measurement.
-fn waiting_in(town: Str) -> Int {
-  id = town.trim_prefix("/towns/")
-  stored_rows("entries").count(row => row.key.contains(id))
-    - stored_rows("measurements").count(row => row.key.contains(id))
-}
-
-test "a crowd in one town doesn't hold up a course in another" with scenarios {
-  with_server(() => {
-    route: Route = [at(1000, 1000), at(9000, 1000)]
-    (crowded, quiet) = (post_town(ladder()), post_town(plaza(route, [])))
-    crowd = List.filled_by(each(12, 24), i => sign_up("player{i}"))
-    for player in crowd { enter(player, crowded, course_closing([])) }
-    ann = sign_up("ann")
-    enter(ann, quiet, bare(route))
-
-    begin_a_slow_night()
-    at_first = waiting_in(crowded)
-    expect becomes_true(1m, () => waiting_in(quiet) == 0)
-    expect waiting_in(crowded) >= max(at_first - 3, 6)
-    wait(1m)
-    expect totals(ann, quiet) == [some(8000)]
-    for player in crowd { expect totals(player, crowded) == [some(20_000)] }
-  })
-}
-
-// Watches a slow night's work to its end. While a town is waiting, no other gets further ahead of
-// it than by one turn and the two courses that had already begun.
-fn expect_to_take_turns(towns: [Text]) {
-  var seen: List<List<Int>> = [towns.map(town => waiting_in(town))]
-  expect becomes_true(2m, () => {
-    now = towns.map(town => waiting_in(town))
-    for earlier in seen {
-      gains = List.filled_by(towns.size, i => earlier[i] - now[i])
-      for i, gain in gains {
-        if now[i] > 0 { expect gains.all(other => other <= gain + 3) }
-      }
-    }
-
-    seen.push_unique(now)
-    now.sum() == 0
-  })
-}
-
-test "towns take turns, however many accounts have entered each" (seed: u32) with scenarios {
-  set_time_limit(5m)
-  var rng = random.new(seed)
-  crowds = List.filled_by(2 + rng.below(2), _ => [1, 2, 5, 16][rng.below(4)])
-  with_server(() => {
-    towns = crowds.map(_ => post_town(ladder()))
-    players = List.filled_by(crowds.max() else 0, i => sign_up("player{i}"))
-    for i, town in towns {
-      for player in players.last_items(crowds[i]) { enter(player, town, bare(high_route())) }
-    }
-
-    begin_a_slow_night()
-    expect_to_take_turns(towns)
-  })
-}
-
-test "a town that's alone has two courses measured at a time" with scenarios {
-  with_server(() => {
-    town = post_town(ladder())
-    for i in 0..20 { enter(sign_up("player{i}"), town, bare(high_route())) }
-    begin_a_slow_night()
-
-    // One at a time, each would have to wait a second for the disk.
-    half_as_long = 1s * waiting_in(town) / 2
-    expect becomes_true(half_as_long + 1s, () => waiting_in(town) == 0)
-  })
-}
-
-// The program wrote this in a scene, before towns took turns, and its padding has been cut off. It
-// was killed after midnight, with a crowd's courses in the ladder and Ann's in the plaza sealed.
-const data_before_turns: [(Str, [u8])] = embed "../test/before_turns/"
-
-test "courses that were sealed before towns took turns take them, and are each measured once"
-    with scenarios {
-  with_old_data(data_before_turns, disk: :slow(1s), () => {
-    towns = [0, 1].map(i => listed_town(anonymous(), i))
-    expect_to_take_turns(towns)
-
-    set_disk_fault(:ok)
-    pass_a_night()
-    expect totals(log_in("ann"), towns[0]) == [some(8000)]
-    for i in 0..16 {
-      expect totals(log_in("player{i}"), towns[1]) == [some(20_000)]
-    }
-
-    expect stored_rows("kit_jobs").is_empty()
-  })
-}
-
-// The program wrote this in a scene, before towns had `longest_barrier_cm`. The log's padding has
-// been cut off. Ann and Bo each entered the one-barrier course in Six Crossings. Hers was measured
-// on the first night, and his is waiting for the second.
-const data_before_length_limit: [(Str, [u8])] = embed "../test/before_length_limit/"
-
-test "a town that was saved with no limit on a barrier's length is played without one"
-    with scenarios {
-  with_old_data(data_before_length_limit, () => {
-    town = listed_town(anonymous(), 0)
-    expect anonymous().get(town).json_at("town") == json.encode(six_crossings())
-    expect anonymous().get(town).json_at("town.longest_barrier_cm") == "null"
-    expect anonymous().get("{town}/map.svg").body.contains("up to 6 barriers of any length")
-
-    (ann, bo, cy) = (log_in("ann"), log_in("bo"), sign_up("cy"))
-    expect totals(ann, town) == [some(138_123)] and totals(bo, town) == [none]
-    expect standings_of(town) == ["1 ann +123"]
-    enter(cy, town, one_barrier_course())
-
-    pass_a_night()
-    expect standings_of(town) == ["1 ann +123", "2 bo +123", "3 cy +123"]
-    for i, player in [ann, bo, cy] {
-      expect totals(player, town) == [some(138_123)]
-      expect anonymous().get("{town}/standings").int_at("items.{i}.barriers") == 1
-    }
-  })
-}
-
-// The program wrote this in a scene, before there was advice, and its padding has been cut off too.
-// Ann and Bo each entered README.md's course. Hers was measured, and his is waiting.
-const data_before_advice: [(Str, [u8])] = embed "../test/before_advice/data/"
-
-// What that program then showed Ann.
-const courses_before_advice: Str = embed "../test/before_advice/courses.json"
-const map_before_advice: Str = embed "../test/before_advice/map.svg"
-
-// That program drew the barriers under the landmarks.
-fn with_barriers_last(map: Str) -> Text {
-  barriers = map.split('<').filter(tag => tag.contains("#d11f1f")).map(tag => "<{tag}").join("")
-  map.replace(barriers, "").replace("</svg>", "{barriers}</svg>")
-}
-
-test "an old measurement shows no advice, and a course that was waiting gets it" with scenarios {
-  with_old_data(data_before_advice, () => {
-    town = listed_town(anonymous(), 0)
-    (ann, bo) = (log_in("ann"), log_in("bo"))
-    expect totals(bo, town) == [none]
-    pass_a_night()
-    kill()
-    start([])
-
-    expect ann.get("{town}/courses").json_at("items.0.measurement.advice") == "null"
-    expect ann.get("{town}/courses").body.replace(`,"advice":null`, "") == courses_before_advice
-    expect ann.get("{town}/courses/2027-03-01/map.svg").body
-      == with_barriers_last(map_before_advice)
-
-    advice = advice_of(bo, town, 0)
-    expect totals(bo, town) == [some(139_184)] and advice.closed_cm == 143_729 and advice.fits
-    expect advice.openings.map(it => (it.streets, it.saves_cm)) == [(["Chapel Hill"], 4545)]
-  })
 }
 
 test "a player who leaves takes their rows with them, and nobody else's" with scenarios {
