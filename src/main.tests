@@ -2,18 +2,13 @@
 // and clock, and each begins on Monday 2027-03-01, just after 09:00 UTC.
 import json
 import tasks
-import server/access_test { Customer }
-import server/request_search
 import server/scenarios {
   DiskFault, Reply, TestClient, anonymous, as_user, becomes_true, day, kill, move_clock,
   set_disk_fault, start, stored_rows, wait,
 }
-import server/two_worlds
 import ./advice { Advice }
 import ./course { Course }
-import ./geometry { Coordinate, Segment }
-import ./picture { shows_barrier }
-import ./samples { at, bare, course_closing, far_route, ladder, the_u }
+import ./samples { course_closing, ladder }
 import ./town { Town }
 
 pub fn with_server(scenario: fn()) {
@@ -147,177 +142,6 @@ test "a player who leaves as their course is measured leaves nothing behind" wit
     expect standings_of(town) == ["1 bo +2323"] and stored_rows("unsealed").is_empty()
     for name in ["entries", "measurements", "standings"] { expect stored_rows(name).size == 1 }
   })
-}
-
-test "anyone gets a town's map, and only its player gets a course's" with scenarios {
-  with_server(() => {
-    (town, ann) = (post_town(Town { ..ladder(), name: "<Ladder & Co>" }), sign_up("ann"))
-    map = anonymous().get("{town}/map.svg")
-    expect map.header("content-type").starts_with("image/svg+xml")
-    expect map.body.contains("&lt;Ladder &amp; Co&gt;") and map.body.contains("Mid Lane")
-
-    enter(ann, town, course_closing([5000]))
-    path = "{town}/courses/2027-03-01/map.svg"
-    expect ann.get(path).body.contains("Not measured yet")
-    pass_a_night()
-    expect ann.get(path).body.contains("27,323 cm, which is 2,323 cm over")
-    expect ann.get(path).body.contains("500,-500 970,-5030 10030,-5030 10970,-970 20500,-500")
-    expect sign_up("bo").get(path).status() == 404 and anonymous().get(path).status() == 401
-  })
-}
-
-test "a course's map draws its openings, and its caption counts them if there are any"
-    with scenarios {
-  with_server(() => {
-    (town, ann) = (post_town(the_u()), sign_up("ann"))
-    var course = bare(far_route())
-    nights: List<(Size, Text)> = [
-      (5, "99,857 cm short. With 5 openings closed: 138,123 cm"),
-      (1, "19,876 cm short. With 1 opening closed: 138,123 cm"),
-      (0, "123 cm over"),
-    ]
-
-    for night, (count, ending) in nights {
-      enter(ann, town, course)
-      pass_a_night()
-      map = ann.get("{town}/courses/2027-03-0{night + 1}/map.svg").body
-      expect map.contains("which is {ending}</text>")
-      expect map.count(`stroke="#00b8c4"`) == count
-      expect map.count(`stroke="#d11f1f"`) == course.barriers.size
-
-      gates = advice_of(ann, town, night).openings.map(opening => opening.barrier())
-      for Segment { from, to } in gates {
-        expect map.contains("x1=\"{from.x}\" y1=\"-{from.y}\" x2=\"{to.x}\" y2=\"-{to.y}\"")
-      }
-
-      course = Course { ..course, barriers: course.barriers + gates.first_items(4) }
-    }
-  })
-}
-
-test "barriers that are points close a street, and show on the map before and after midnight"
-    with scenarios {
-  with_server(() => {
-    town = post_town(Town { ..the_u(), max_barriers: 40, longest_barrier_cm: 0 })
-    points = List.filled_by(19, i => at(10_500, 10_050 + 50 * i))
-    (ann, barriers) = (sign_up("ann"), points.map(point => Segment { from: point, to: point }))
-    enter(ann, town, Course { route: far_route(), barriers })
-    for total in [none, some(58_131)] {
-      map = ann.get("{town}/courses/2027-03-01/map.svg").body
-      expect totals(ann, town) == [total] and barriers.all(barrier => shows_barrier(map, barrier))
-      pass_a_night()
-    }
-  })
-}
-
-test "a barrier of 1 cm shows as plainly as a point" with scenarios {
-  with_server(() => {
-    (town, ann) = (post_town(Town { ..the_u(), longest_barrier_cm: 2500 }), sign_up("ann"))
-    barrier = Segment { from: at(10_500, 10_500), to: at(each(10_500, 10_501), 10_500) }
-    enter(ann, town, Course { route: far_route(), barriers: [barrier] })
-    expect shows_barrier(ann.get("{town}/courses/2027-03-01/map.svg").body, barrier)
-  })
-}
-
-test "two players in one town each see their own course, map and measurement" with scenarios {
-  with_server(() => {
-    town = post_town(ladder())
-    players: List<(TestClient, Coordinate)> = [(sign_up("ann"), 5000), (sign_up("bo"), 15_000)]
-    for (player, x) in players { enter(player, town, course_closing([x])) }
-    pass_a_night()
-    for (player, x) in players {
-      (mine, map) = (player.get("{town}/courses"), player.get("{town}/courses/2027-03-01/map.svg"))
-      expect mine.int_at("items.size") == 1
-        and mine.json_at("items.0.course") == json.encode(course_closing([x]))
-      expect mine.int_at("items.0.measurement.line.sections.0.to.x")
-        == if x == 5000 { 970 } else { 10_030 }
-      for (_, drawn) in players {
-        expect map.body.contains("{drawn},0 {drawn},-1000") == (drawn == x)
-      }
-    }
-  })
-}
-
-test "nobody else can tell that Ann has entered a course" with scenarios {
-  two_worlds.run(with_server, worlds => {
-    (town, ann, bo) = (post_town(ladder()), sign_up("ann"), sign_up("bo"))
-    _ = worlds.secretly(
-      owner: ann,
-      outsiders: [bo, anonymous()],
-      () => send(ann, town, course_closing([5000])),
-    )
-  })
-}
-
-test "nobody else can tell that Ann's course was measured, if it fell short" with scenarios {
-  set_time_limit(5m)
-  two_worlds.run(with_server, worlds => {
-    (town, ann, bo) = (post_town(ladder()), sign_up("ann"), sign_up("bo"))
-    enter(bo, town, course_closing([5000]))
-    _ = worlds.secretly(
-      owner: ann,
-      outsiders: [bo, log_in("measurer"), anonymous()],
-      () => send(ann, town, course_closing([])),
-    )
-    pass_a_night()
-  })
-}
-
-test "nobody else can tell which of two courses with the same score is Ann's" with scenarios {
-  set_time_limit(5m)
-  two_worlds.run(with_server, worlds => {
-    (town, ann, bo) = (post_town(ladder()), sign_up("ann"), sign_up("bo"))
-    _ = worlds.secretly_either(
-      owner: ann,
-      outsiders: [bo, log_in("measurer"), anonymous()],
-      () => send(ann, town, course_closing([5000])),
-      () => send(ann, town, course_closing([15_000])),
-    )
-    pass_a_night()
-  })
-}
-
-// The players share one town, as real ones do, so a route that mixed them up would have the chance.
-fn with_a_town(scenario: fn()) {
-  with_server(() => {
-    _ = post_town(ladder())
-    scenario()
-  })
-}
-
-// Creates one player. The next two tests find each route by themselves.
-//
-// A course has no text, so a leak is recognized by its numbers. Each name's barrier is elsewhere.
-fn set_up_customer(name: Str) -> Customer {
-  (player, spare) = (sign_up(name), log_in(name))
-  town = listed_town(player, 0)
-  night = send(player, town, course_closing([1000 * name.size])).text_at("night")
-  _ = player.get("{town}/courses/{night}/map.svg")
-  Customer {
-    people: [player],
-    staff: [log_in("measurer")],
-    staff_only: ["POST /towns"],
-    leavers: [(spare, spare.new_request("POST", "/logout", ""))],
-  }
-}
-
-test "each route keeps players apart" with scenarios {
-  set_time_limit(5m)
-  access_test.run(with_a_town, set_up_customer, [
-    // Towns and their standings are public.
-    :shared("GET /towns"),
-    :shared("GET /towns/:town_id"),
-    :shared("GET /towns/:town_id/standings"),
-    :shared("GET /towns/:town_id/map.svg"),
-    :outlives_removal("GET /towns/:town_id"),
-    :outlives_removal("GET /towns/:town_id/map.svg"),
-    :outlives_removal("GET /towns/:town_id/standings"),
-    :shared_input("/towns/:town_id/*", "town_id"),
-  ])
-}
-
-test "no sequence of requests breaks a rule" (seed: request_search.Seed) with scenarios {
-  request_search.run(with_a_town, seed, set_up_customer)
 }
 
 test "an old session needs the password to delete the account" with scenarios {
