@@ -7,6 +7,7 @@ import server/scenarios {
 }
 import ./advice { Advice }
 import ./course { Course }
+import ./measurement { Measurement }
 import ./town { Town }
 
 pub fn with_server(scenario: fn()) {
@@ -88,8 +89,13 @@ pub fn totals(player: TestClient, town: Str) -> List<Int?> {
   })
 }
 
+// The player's first night in the town is 0.
+pub fn measurement_of(player: TestClient, town: Str, night: Size) -> Measurement {
+  json.decode<Measurement>(player.get("{town}/courses").json_at("items.{night}.measurement"))
+}
+
 pub fn advice_of(player: TestClient, town: Str, night: Size) -> Advice {
-  json.decode<Advice>(player.get("{town}/courses").json_at("items.{night}.measurement.advice"))
+  measurement_of(player, town, night).advice else panic("there's no advice")
 }
 
 // Every page of the standings, with a line such as "1 ann +123" for each player.

@@ -1,4 +1,5 @@
-// Reads back which barriers a map shows. It calls none of the code that draws one.
+// Reads back how large a map is, and which barriers it shows. It calls none of the code that
+// draws one.
 import ./geometry { Segment }
 
 // The numbers in one of a tag's attributes.
@@ -6,6 +7,9 @@ fn numbers(tag: Str, name: Str) -> List<Int> {
   rest = tag.cut_text(" {name}=\"").1 else panic("the tag has no {name}")
   rest.cut('"').0.replace(",", " ").words().map(word => word.to_int() else panic("not a number"))
 }
+
+// The map's left, top, width and height.
+pub fn view_box(svg: Str) -> List<Int> { numbers(svg, "viewBox") }
 
 // A shape's left, top, width and height. A line counts for no more than what's between its ends.
 fn box_of(tag: Str) -> List<Int> {
@@ -21,7 +25,7 @@ fn box_of(tag: Str) -> List<Int> {
 // has to be 2 pixels long in a picture of 600, and mustn't have the round ends of an opening.
 pub fn shows_barrier(svg: Str, barrier: Segment) -> Bool {
   tags = svg.split('<').filter(tag => not tag.is_empty() and not tag.starts_with("/"))
-  [_, _, map_width, map_height] = numbers(tags[0], "viewBox") else panic("it has no size")
+  [_, _, map_width, map_height] = view_box(svg) else panic("it has no size")
   last_other = tags.find_last_where(tag => not tag.contains(`"#d11f1f"`)) else panic("it's all red")
   (x, y) = ((barrier.from.x + barrier.to.x) / 2, -(barrier.from.y + barrier.to.y) / 2)
   tags[last_other + 1..].any(tag => {

@@ -5,7 +5,9 @@ import ../geometry { Segment }
 import ../main {
   enter, pass_a_night, post_town, refusal, refusal_in_full, send, sign_up, totals, with_server,
 }
-import ../samples { at, example_course, example_town, far_route, one_barrier_course, six_crossings }
+import ../samples {
+  at, example_course, example_town, far_route, one_barrier_course, six_crossings, the_u,
+}
 import ../town { BarrierLength, Town }
 
 with scenarios
@@ -76,5 +78,13 @@ test "it takes five barriers to close five streets" {
     pass_a_night()
     expect totals(ann, town) == [some(138_123)]
     expect ann.get("{town}/courses").json_at("items.0.measurement.qualifies") == "true"
+  })
+}
+
+test "the barrier that's blamed is the first that's listed, and not the first on the map" {
+  with_server(() => {
+    barriers = [15_000, 5000].map(x => Segment { from: at(x, 10_000), to: at(x, 13_000) })
+    reply = send(sign_up("ann"), post_town(the_u()), Course { route: far_route(), barriers })
+    expect refusal(reply) == "422 barrier_too_long barriers[0]"
   })
 }

@@ -2,9 +2,9 @@
 import json
 import server/scenarios { day, move_clock, stored_rows }
 import ../course { Course }
-import ../geometry { Coordinate }
+import ../geometry { Coordinate, Segment }
 import ../main { enter, log_in, post_town, refusal, send, sign_up, with_server }
-import ../samples { at, bare, course_closing, ladder, ladder_with_sights }
+import ../samples { at, bare, course_closing, ladder, ladder_with_sights, the_u }
 
 with scenarios
 
@@ -91,5 +91,27 @@ test "a town takes courses until its seventh midnight" {
     move_clock(1m)
     late = send(ann, town, course_closing([]))
     expect late.status() == 409 and late.text_at("error") == "closed"
+  })
+}
+
+// A `Course` can't hold too few or too many of these, so this writes its JSON.
+fn course_json(points: Size, barriers: Size) -> Text {
+  json.object()
+    .put("route", List.filled(points, at(500, 500)))
+    .put("barriers", List.filled(barriers, Segment { from: at(0, 0), to: at(0, 0) }))
+    .finish()
+}
+
+test "a route of 1 point or 201 is a bad request, and so are 41 barriers" {
+  with_server(() => {
+    (town, ann) = (post_town(the_u()), sign_up("ann"))
+    courses: List<(Text, Text)> = [
+      (course_json(points: 1, barriers: 0), "400 bad_request route"),
+      (course_json(points: 201, barriers: 0), "400 bad_request route"),
+      (course_json(points: 2, barriers: 41), "400 bad_request barriers"),
+      (course_json(points: 2, barriers: 40), "422 too_many_barriers barriers"),
+    ]
+
+    for (body, expected) in courses { expect refusal(ann.put("{town}/course", body)) == expected }
   })
 }

@@ -1,10 +1,12 @@
 // What the maps of towns and courses show.
 import server/scenarios { anonymous }
-import ../course { Course }
+import ../course { Course, Route }
 import ../geometry { Segment }
-import ../main { advice_of, enter, pass_a_night, post_town, sign_up, totals, with_server }
-import ../picture { shows_barrier }
-import ../samples { at, bare, course_closing, far_route, ladder, the_u }
+import ../main {
+  advice_of, enter, measurement_of, pass_a_night, post_town, sign_up, totals, with_server,
+}
+import ../picture { shows_barrier, view_box }
+import ../samples { at, bare, course_closing, far_route, ladder, plaza, the_u }
 import ../town { Town }
 
 with scenarios
@@ -74,5 +76,36 @@ test "a barrier of 1 cm shows as plainly as a point" {
     barrier = Segment { from: at(10_500, 10_500), to: at(each(10_500, 10_501), 10_500) }
     enter(ann, town, Course { route: far_route(), barriers: [barrier] })
     expect shows_barrier(ann.get("{town}/courses/2027-03-01/map.svg").body, barrier)
+  })
+}
+
+test "a loop is measured out and back, and has one label for its start and finish" {
+  with_server(() => {
+    route: Route = [at(1000, 1000), at(5000, 4000), at(1000, 1000)]
+    (town, ann) =
+      (post_town(Town { ..plaza(route, [route[1]]), target_cm: 10_000 }), sign_up("ann"))
+    enter(ann, town, bare(route))
+    pass_a_night()
+    measured = measurement_of(ann, town, 0)
+    expect measured.line.total_cm == 10_000
+      and measured.line.sections.map(it => it.cm) == [5000, 5000]
+    expect measured.turns == 1 and measured.qualifies and measured.over_cm == 0
+    for map in [anonymous().get("{town}/map.svg"), ann.get("{town}/courses/2027-03-01/map.svg")] {
+      expect map.body.count(">Start and finish<") == 1
+      expect not map.body.contains(">Start<") and not map.body.contains(">Finish<")
+    }
+  })
+}
+
+test "a barrier that's far outside the town changes neither the length nor the map's size" {
+  with_server(() => {
+    (town, ann) = (post_town(the_u()), sign_up("ann"))
+    barrier = Segment { from: at(900_000, 900_000), to: at(900_000, 901_000) }
+    enter(ann, town, Course { route: far_route(), barriers: [barrier] })
+    pass_a_night()
+    expect totals(ann, town) == [some(38_143)]
+    expect view_box(ann.get("{town}/courses/2027-03-01/map.svg").body)
+      == view_box(anonymous().get("{town}/map.svg").body)
+    expect ann.get("{town}/courses/2020-01-01/map.svg").status() == 404
   })
 }

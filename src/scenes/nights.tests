@@ -5,9 +5,11 @@ import server/scenarios { day, kill, move_clock, start, wait }
 import ../advice { Advice }
 import ../course { Course }
 import ../main {
-  advice_of, enter, pass_a_night, post_town, send, sign_up, standings_of, totals, with_server,
+  advice_of, enter, measurement_of, pass_a_night, post_town, send, sign_up, standings_of, totals,
+  with_server,
 }
 import ../samples { bare, course_closing, far_route, ladder, the_u }
+import ../town { Street, Town }
 
 with scenarios
 
@@ -125,5 +127,27 @@ test "a player closes all five cross streets after one night, and qualifies on t
       and standings_of(town) == ["1 ann +123"]
     expect ann.get("{town}/courses").json_at("items.1.measurement.advice")
       == `{"openings":[],"closed_cm":138123,"fits":true,"shortcuts_left":[]}`
+  })
+}
+
+test "of two streets in the same place, a shortcut and an opening name the first that's listed" {
+  with_server(() => {
+    streets = the_u().streets
+    twin = Street { ..streets[2], name: "Twin" }
+    orders: List<(Town, Text)> = [
+      (Town { ..the_u(), streets: streets + [twin] }, "Cross 1"),
+      (Town { ..the_u(), streets: [twin] + streets }, "Twin"),
+    ]
+
+    ann = sign_up("ann")
+    for (with_twin, name) in orders {
+      town = post_town(with_twin)
+      enter(ann, town, bare(far_route()))
+      pass_a_night()
+      measured = measurement_of(ann, town, 0)
+      expect measured.line.total_cm == 38_143
+      expect measured.shortcuts.map(it => it.streets) == [["West Rd", name, "East Rd"]]
+      expect advice_of(ann, town, 0).openings[0].streets == [name]
+    }
   })
 }

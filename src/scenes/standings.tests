@@ -3,7 +3,7 @@ import json
 import server/scenarios { TestClient, anonymous, wait }
 import ../course { Course, Route }
 import ../geometry { Coordinate, Segment }
-import ../main { enter, pass_a_night, post_town, sign_up, standings_of, with_server }
+import ../main { enter, pass_a_night, post_town, sign_up, standings_of, totals, with_server }
 import ../samples { at, course_closing, ladder, plaza }
 import ../town { Town }
 
@@ -74,5 +74,24 @@ test "a standing has the night, length, barriers and turns of its own course" {
 
     expect anonymous().get("{town}/standings").json_at("items")
       == `[{"rank":1,"player":"ann","night":"2027-03-02","total_cm":27323,"over_cm":2323,"barriers":2,"turns":3}]`
+  })
+}
+
+test "of two courses with the same length and number of barriers, the one with fewer turns wins" {
+  with_server(() => {
+    (west, east) = (at(1000, 1000), at(9000, 1000))
+    town = post_town(Town { ..plaza([west, east], []), target_cm: 8000 })
+    (ann, bo) = (sign_up("ann"), sign_up("bo"))
+    in_the_way = Segment { from: at(5000, 0), to: at(5000, 980) }
+    enter(ann, town, Course { route: [west, at(5000, 1100), east], barriers: [in_the_way] })
+    wait(1m)
+    just_clear = Segment { from: at(5000, 0), to: at(5000, 970) }
+    enter(bo, town, Course { route: [west, east], barriers: [just_clear] })
+    pass_a_night()
+
+    expect totals(ann, town) == [some(8000)] and totals(bo, town) == [some(8000)]
+    expect standings_of(town) == ["1 bo +0", "2 ann +0"]
+    standings = anonymous().get("{town}/standings")
+    expect (standings.int_at("items.0.turns"), standings.int_at("items.1.turns")) == (0, 2)
   })
 }

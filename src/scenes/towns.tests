@@ -1,9 +1,10 @@
 // Posting and reading towns.
-import json
+import json { Json }
 import server/scenarios { anonymous, kill, start, stored_rows }
+import ../geometry { Point }
 import ../main { log_in, post_town, refusal, sign_up, with_server }
 import ../samples { at, example_town_json, ladder, ladder_with_sights }
-import ../town { Town }
+import ../town { Landmark, Street, Town }
 
 with scenarios
 
@@ -90,5 +91,48 @@ test "a town that can't be run is refused, with the place at fault" {
     two_roads = Town { ..ladder_with_sights(), streets: copy ladder().streets[..2] }
     expect refusal(measurer.post("/towns", json.encode(two_roads)))
       == "422 unreachable landmarks[0]"
+  })
+}
+
+// A town as it might be sent, without a `Town`'s limits.
+data AnyTown is Json {
+  name: Text,
+  streets: List<Street>,
+  start: Point = at(500, 500),
+  finish: Point = at(900, 500),
+  landmarks: List<Landmark>,
+  target_cm: Int = 1,
+  max_barriers: Int = 6,
+}
+
+fn town_json(name: Str, landmarks: Size = 0, streets: Size = 1) -> Text {
+  json.encode(AnyTown {
+    name,
+    streets: List.filled(streets, ladder().streets[0]),
+    landmarks: List.filled(landmarks, Landmark { name: "Well", at: at(700, 500) }),
+  })
+}
+
+test "a town may have a name of 80 characters, 12 landmarks and 60 streets, and no more" {
+  with_server(() => {
+    measurer = log_in("measurer")
+    largest = town_json("é".repeat(80), landmarks: 12, streets: 60)
+    expect measurer.post("/towns", largest).status() == 201
+    too_large: List<(Text, Text)> = [
+      (town_json(each("e", "é").repeat(81)), "400 bad_request name"),
+      (town_json("Town", landmarks: 13), "400 bad_request landmarks"),
+      (town_json("Town", streets: 61), "400 bad_request streets"),
+    ]
+
+    for (town, expected) in too_large { expect refusal(measurer.post("/towns", town)) == expected }
+  })
+}
+
+test "a page of towns or of standings has from 1 to 200 items" {
+  with_server(() => {
+    for list in ["/towns", "{post_town(ladder())}/standings"] {
+      statuses = [0, 1, 200, 201].map(limit => anonymous().get("{list}?limit={limit}").status())
+      expect statuses == [400, 200, 200, 400]
+    }
   })
 }
