@@ -38,13 +38,13 @@ pub spec fn Advice.is_on(self, town: Town, course: Course) -> Bool {
 }
 
 pub fn on_course(town: Town, course: Course) -> Advice {
-  require course.fault(town) is none
+  require course.is_valid(town)
   claim result.is_on(town, course)
 
-  // A player who follows advice that fits has a course with no fault, and gets what they were told.
+  // A player who follows advice that fits has a valid course, and gets what they were told.
   claim if result.fits {
     entered = Course { ..course, barriers: result.closed_barriers(course) }
-    entered.fault(town) is none
+    entered.is_valid(town)
       and measurement.measure(town, entered).line.total_cm == result.closed_cm
       and measurement.measure(town, entered).shortcuts == result.shortcuts_left
   }
@@ -65,20 +65,18 @@ pub fn on_course(town: Town, course: Course) -> Advice {
 // Whether the course could be entered with these barriers in place of its own.
 fn would_be_accepted(town: Town, course: Course, barriers: List<Segment>) -> Bool {
   claim result == are_within_limits(barriers, town)
-  claim if result { Course { ..course, barriers }.fault(town) is none }
+  claim if result { Course { ..course, barriers }.is_valid(town) }
 
   closed = Course { ..course, barriers: Barriers.of(barriers) else return false }
-  match closed.fault(town) {
-    none => true
-    some(:too_many_barriers | :barrier_too_long(_, _)) => false
-    else => panic("a gate blocks the route")
-  }
+  if closed.barrier_fault(town) is not none { return false }
+  if not closed.is_valid(town) { panic("a gate blocks the route") }
+  true
 }
 
 // A course gets the same advice however its barriers are listed.
 pub proof fn listing_is_ignored(town: Town, a: Course, b: Course) {
   require a.route == b.route and ground.are_same_barriers(a.barriers, b.barriers)
-  require a.fault(town) is none and b.fault(town) is none
+  require a.is_valid(town) and b.is_valid(town)
   claim if on_course(town, a) returns x and on_course(town, b) returns y { x == y }
 
   ground.listing_is_ignored(town.streets, a.barriers, b.barriers)

@@ -105,7 +105,7 @@ test "a player who follows their advice gets just what it said, and no more open
     town = Town { ..ladder(), streets: world.streets, start, finish, landmarks, max_barriers: 40 }
     advice = on_course(town, Course { route, barriers: world.barriers })
     closed = Course { route, barriers: world.barriers + advice.openings.map(it => it.barrier()) }
-    expect advice.fits and closed.fault(town) is none
+    expect advice.fits and closed.is_valid(town)
 
     measured = measure(town, closed)
     expect (measured.line.total_cm, measured.shortcuts) == (advice.closed_cm, advice.shortcuts_left)
@@ -128,7 +128,8 @@ test "advice can be followed with the points that were sent, though its gate cro
 
   advice = on_course(town, bare(route).admit(town))
   closed = Course { route, barriers: advice.openings.map(opening => opening.barrier()) }
-  expect advice.fits and closed.fault(Town { ..town, landmarks: [] }) == :blocked_after(1)
+  expect advice.fits
+  expect closed.admit(Town { ..town, landmarks: [] }) fails :blocked_after(1)
   expect measure(town, closed.admit(town)).line.total_cm == advice.closed_cm
 }
 

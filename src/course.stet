@@ -12,13 +12,14 @@ pub type Barriers = List<Segment> where it.size <= most_barriers
 pub data Course { route: Route, barriers: Barriers }
 pub Course is Json
 
-// A case's Size is an index in the barriers, in the town's landmarks, or in the route.
+// Why a course is refused, in the order that it's checked. A case's Size is an index in the
+// barriers, in the town's landmarks, or in the route as it was sent.
 pub type Fault =
   | too_many_barriers
   | barrier_too_long(Size, BarrierLength)
   | wrong_start
   | wrong_finish
-  | misses_landmark(Size)
+  | far_from_landmark(Size)
   | no_room_for_landmark(Size)
   | blocked_after(Size)
   | blocked_by_bending(after: Size, landmark: Size)
@@ -40,46 +41,47 @@ spec fn Course.leaves_out(self, landmark: Int, town: Town) -> Bool {
   0 <= landmark < town.landmarks.size and not @route.has(town.landmarks[landmark].at)
 }
 
-// A course with no fault can always be measured, since its own route is one way round.
-pub fn Course.fault(self, town: Town) -> Fault? {
-  claim if result is none { @barriers.size <= town.max_barriers and tours(@route, town) }
-
-  // Only too many barriers can hide one that's too long.
-  claim result is some(:too_many_barriers | :barrier_too_long(_, _))
-    or every barrier in @barriers { is_short_enough(barrier, town) }
-
-  // The barrier that's blamed is the first that's too long.
-  claim if result is some(:barrier_too_long(i, limit)) {
-    town.longest_barrier_cm == some(limit)
-      and i < @barriers.size
-      and not is_short_enough(@barriers[i], town)
-      and every earlier in @barriers[..i] { is_short_enough(earlier, town) }
+// A valid course lists every landmark, and can always be measured, since its own route is one way
+// round.
+pub fn Course.is_valid(self, town: Town) -> Bool {
+  claim if result {
+    @barriers.size <= town.max_barriers
+      and tours(@route, town)
+      and every barrier in @barriers { is_short_enough(barrier, town) }
   }
 
-  claim if result is some(:misses_landmark(i)) { @leaves_out(i, town) }
-  claim if result is some(:blocked_after(i)) {
-    i < @route.size - 1 and not @is_clear_after(i, town)
-  }
+  @barrier_fault(town) is none
+    and @end_fault(town) is none
+    and @unlisted_landmarks(town).is_empty()
+    and first_blocked(@route, Ground(town.streets, @barriers)) is none
+}
 
-  claim result is not some(:no_room_for_landmark(_) | :blocked_by_bending(_, _))
-
+pub fn Course.barrier_fault(self, town: Town) -> Fault? {
   if @barriers.size > town.max_barriers { return :too_many_barriers }
-  if town.longest_barrier_cm is some(limit)
-      and @barriers.find_where(barrier => barrier.is_longer_than(limit)) is some(i) {
-    return :barrier_too_long(i, limit)
-  }
+  limit = try town.longest_barrier_cm
+  :barrier_too_long(try @barriers.find_where(barrier => barrier.is_longer_than(limit)), limit)
+}
 
+fn Course.end_fault(self, town: Town) -> Fault? {
   if @route[0] != town.start { return :wrong_start }
   if @route[@route.size - 1] != town.finish { return :wrong_finish }
+  none
+}
+
+// The indexes of the town's landmarks that aren't points of the route, in order.
+fn Course.unlisted_landmarks(self, town: Town) -> List<Size> {
+  var unlisted = List<Size>()
   for i, landmark in town.landmarks {
-    if not @route.has(landmark.at) { return :misses_landmark(i) }
+    if not @route.has(landmark.at) { unlisted.push(i) }
   }
 
-  ground = Ground(town.streets, @barriers)
-  for i in 0..@route.size - 1 {
-    if not ground.is_clear(Segment { from: @route[i], to: @route[i + 1] }) {
-      return :blocked_after(i)
-    }
+  unlisted
+}
+
+// The index of the first point whose way to the next one isn't clear.
+fn first_blocked(route: Route, ground: Ground) -> Size? {
+  for i in 0..route.size - 1 {
+    if not ground.is_clear(Segment { from: route[i], to: route[i + 1] }) { return i }
   }
 
   none
@@ -96,10 +98,9 @@ spec fn only_adds_landmarks(points: [Point], sent: [Point], town: Town) -> Bool 
 }
 
 // Returns the course as it's entered, with a point for each landmark that its route only goes past.
-// A fault counts the route's points as they were sent.
 pub fn Course.admit(self, town: Town) -> Course {
-  claim if @fault(town) is none { succeeds and result == self }
-  claim if succeeds { result.fault(town) is none }
+  claim if @is_valid(town) { succeeds and result == self }
+  claim if succeeds { result.is_valid(town) }
   claim if succeeds {
     only_adds_landmarks(result.route, @route, town) and result.barriers == @barriers
   }
@@ -108,8 +109,19 @@ pub fn Course.admit(self, town: Town) -> Course {
     every landmark in town.landmarks { comes_near(@route, 100, landmark.at) }
   }
 
+  // Only too many barriers can hide one that's too long, and the first of those is blamed.
+  claim (fails :too_many_barriers | :barrier_too_long(_, _))
+    or every barrier in @barriers { is_short_enough(barrier, town) }
+
+  claim if fails :barrier_too_long(i, limit) {
+    town.longest_barrier_cm == some(limit)
+      and i < @barriers.size
+      and not is_short_enough(@barriers[i], town)
+      and every earlier in @barriers[..i] { is_short_enough(earlier, town) }
+  }
+
   // A refusal is true of the route as it was sent, which is where its player will look.
-  claim if fails :misses_landmark(i) {
+  claim if fails :far_from_landmark(i) {
     @leaves_out(i, town)
       and not comes_near(@route, 100, town.landmarks[i].at)
       and every earlier in town.landmarks[..i] { comes_near(@route, 100, earlier.at) }
@@ -129,19 +141,19 @@ pub fn Course.admit(self, town: Town) -> Course {
     nearness.comes_near_own_point(@route, 100, point)
   }
 
-  first_fault = @fault(town) else return self
-  :misses_landmark(unlisted) = first_fault else fail first_fault
-  if town.landmarks.find_where(landmark => not goes_past(@route, landmark.at)) is some(i) {
-    fail Fault.misses_landmark(i)
+  if @barrier_fault(town) is some(fault) { fail fault }
+  if @end_fault(town) is some(fault) { fail fault }
+
+  unlisted = @unlisted_landmarks(town)
+  for i in unlisted {
+    if not goes_past(@route, town.landmarks[i].at) { fail Fault.far_from_landmark(i) }
   }
 
-  route = Route.of(with_landmarks(@route, town)) else fail Fault.no_room_for_landmark(unlisted)
+  route = Route.of(with_landmarks(@route, town)) else fail Fault.no_room_for_landmark(unlisted[0])
 
   // This is the route that's measured, and that advice keeps clear of. So it's the one that mustn't
   // be blocked, whether or not the one that was sent is.
-  entered = Course { ..self, route }
-  fault = entered.fault(town) else return entered
-  :blocked_after(i) = fault else panic("every landmark is listed, and the ends are the same")
+  i = first_blocked(route, Ground(town.streets, @barriers)) else return Course { ..self, route }
   stretch = route[1..i + 1].count(point => @route.has(point))
   fail @blame(town, stretch, Segment { from: route[i], to: route[i + 1] })
 }

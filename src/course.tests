@@ -3,8 +3,19 @@ import ./model
 import ./samples { across_low_road, at, high_route, ladder, ladder_with_sights, plaza }
 import ./town { Street }
 
+// None of the courses that this is given gains a landmark, so each is valid unless it has a fault.
+fn fault_in(town: Town, course: Course) -> Fault? {
+  entered = course.admit(town) catch fault {
+    expect not course.is_valid(town)
+    return fault
+  }
+
+  expect entered == course and course.is_valid(town)
+  none
+}
+
 fn fault_of(route: Route, barriers: Barriers = []) -> Fault? {
-  Course { route, barriers }.fault(ladder_with_sights())
+  fault_in(ladder_with_sights(), Course { route, barriers })
 }
 
 test "a course may use all of the town's barriers, and no more" {
@@ -13,7 +24,7 @@ test "a course may use all of the town's barriers, and no more" {
 }
 
 fn fault_with_limit(limit: BarrierLength?, barriers: Barriers) -> Fault? {
-  Course { route: high_route(), barriers }.fault(Town { ..ladder(), longest_barrier_cm: limit })
+  fault_in(Town { ..ladder(), longest_barrier_cm: limit }, Course { route: high_route(), barriers })
 }
 
 test "a barrier may be exactly as long as the limit, at any angle and off the street" {
@@ -34,12 +45,18 @@ test "a barrier that's five nanometers too long is refused, unless the town has 
 test "a route goes from the start to the finish, by every landmark" {
   expect fault_of(copy high_route()[1..]) == :wrong_start
   expect fault_of(copy high_route()[..3]) == :wrong_finish
-  expect fault_of([at(500, 500), at(20_500, 5500), at(20_500, 500)]) == :misses_landmark(1)
+  expect fault_of([at(500, 500), at(20_500, 5500), at(20_500, 500)]) == :far_from_landmark(1)
+}
+
+test "a course that only goes past a landmark isn't valid until that's added" {
+  route: Route = [at(1000, 1000), at(9000, 1000)]
+  (town, course) = (plaza(route, [at(5000, 1000)]), Course { route, barriers: [] })
+  expect not course.is_valid(town) and course.admit(town).is_valid(town)
 }
 
 test "a route can't go through a block or its own barrier" {
   through_block = Course { route: [at(500, 500), at(10_500, 5500), at(20_500, 500)], barriers: [] }
-  expect through_block.fault(ladder()) == :blocked_after(0)
+  expect fault_in(ladder(), through_block) == :blocked_after(0)
   last_lane = Segment { from: at(20_000, 3000), to: at(21_000, 3000) }
   expect fault_of(high_route(), [last_lane]) == :blocked_after(2)
 }
@@ -70,7 +87,7 @@ test "landmarks that tie keep the town's order, and one spot adds one point" {
 
 test "a stretch is as it was sent, and doesn't bend toward one landmark to reach another" {
   route: Route = [at(1000, 1000), at(9000, 1000)]
-  expect admit_in_plaza(route, [at(5000, 1100), at(5100, 1150)]) fails :misses_landmark(1)
+  expect admit_in_plaza(route, [at(5000, 1100), at(5100, 1150)]) fails :far_from_landmark(1)
 }
 
 test "a landmark by a repeated point goes between the repeats" {
@@ -81,7 +98,7 @@ test "a landmark by a repeated point goes between the repeats" {
 test "a landmark that's too far is named before one that there's no room for" {
   (from, to, near, far) = (at(1000, 1000), at(9000, 1000), at(5000, 1000), at(5000, 5000))
   route: Route = List.filled(each(198, 199), from) + [to]
-  expect admit_in_plaza(route, [to, near, far, at(6000, 6000)]) fails :misses_landmark(2)
+  expect admit_in_plaza(route, [to, near, far, at(6000, 6000)]) fails :far_from_landmark(2)
   expect admit_in_plaza(route, [to, near, at(4000, 1000)]) fails :no_room_for_landmark(1)
 }
 
@@ -126,7 +143,7 @@ fn verdict_on(course: Course, town: Town) -> Verdict {
 
 fn model_verdict(route: Route, landmarks: [Point], is_clear: fn(Segment) -> Bool) -> Verdict {
   if landmarks.find_where(at => model.stretch_near(at, route) is none) is some(far) {
-    return :refused(:misses_landmark(far))
+    return :refused(:far_from_landmark(far))
   }
 
   places = model.route_by(landmarks, route)

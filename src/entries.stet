@@ -34,7 +34,7 @@ fn refusal(fault: Fault) -> error.Error {
     )
     :wrong_start => ("route", error.new(422, "it has to begin at the start", code: "wrong_start"))
     :wrong_finish => ("route", error.new(422, "it has to end at the finish", code: "wrong_finish"))
-    :misses_landmark(i) => (
+    :far_from_landmark(i) => (
       "route",
       error.new(
         422,

@@ -66,7 +66,7 @@ pub spec fn Measurement.is_among(self, barriers: [Segment], town: Town, course: 
 }
 
 pub fn measure(town: Town, course: Course) -> Measurement {
-  require course.fault(town) is none
+  require course.is_valid(town)
   claim result.is_of(town, course)
 
   among(course.barriers, town, course)
@@ -75,7 +75,7 @@ pub fn measure(town: Town, course: Course) -> Measurement {
 // Measures the course with these barriers in place of its own, whatever the town's limits. They
 // mustn't block the route.
 pub fn among(barriers: [Segment], town: Town, course: Course) -> Measurement {
-  require course.fault(town) is none
+  require course.is_valid(town)
   claim result.is_among(barriers, town, course) and result.advice is none
 
   network = Network(Ground(town.streets, barriers))
@@ -171,7 +171,7 @@ fn confirm_legal(line: Tape, streets: [Street], barriers: [Segment]) {
 // A course gets the same measurement however its barriers are listed.
 pub proof fn listing_is_ignored(town: Town, a: Course, b: Course) {
   require a.route == b.route and ground.are_same_barriers(a.barriers, b.barriers)
-  require a.fault(town) is none and b.fault(town) is none
+  require a.is_valid(town) and b.is_valid(town)
   claim if measure(town, a) returns x and measure(town, b) returns y { x == y } by {
     ground.listing_is_ignored(town.streets, a.barriers, b.barriers)
   }

@@ -106,7 +106,7 @@ test "the total is the model's shortest way past the landmarks, rounded down" (s
   var rng = random.new(seed)
   world = model.random_world(edit rng)
   (town, course) = random_course(edit rng, world) else return
-  expect course.fault(town) is none
+  expect course.is_valid(town)
 
   sights = town.landmarks.map(landmark => landmark.at).sorted_by(at => course.route.find(at) else 0)
   var here = town.start, cm = 0.0

@@ -103,7 +103,7 @@ fn remoteness(gate: Gate, route: [Point]) -> Int {
 
 // `network` has the course's own barriers. The largest saving comes first.
 pub fn of_course(town: Town, course: Course, network: Network) -> List<Opening> {
-  require course.fault(town) is none
+  require course.is_valid(town)
 
   stops = [town.start] + course.legs(town).map(leg => leg[leg.size - 1])
   (places, runs) = network.runs_among(stops)
