@@ -4,7 +4,7 @@ import ./geometry { Point, Segment }
 import ./ground { Ground }
 import ./itinerary { are_between, joins, stops_before, stops_of, tours }
 import ./nearness { comes_near }
-import ./town { BarrierLength, most_barriers, Town }
+import ./town { BarrierLength, Landmark, most_barriers, Town }
 
 pub type Route = List<Point> where 2 <= it.size <= 200
 pub type Barriers = List<Segment> where it.size <= most_barriers
@@ -52,7 +52,7 @@ pub fn Course.is_valid(self, town: Town) -> Bool {
 
   @barrier_fault(town) is none
     and @end_fault(town) is none
-    and @unlisted_landmarks(town).is_empty()
+    and town.landmarks.all(landmark => @route.has(landmark.at))
     and first_blocked(@route, Ground(town.streets, @barriers)) is none
 }
 
@@ -66,16 +66,6 @@ fn Course.end_fault(self, town: Town) -> Fault? {
   if @route[0] != town.start { return :wrong_start }
   if @route[@route.size - 1] != town.finish { return :wrong_finish }
   none
-}
-
-// The indexes of the town's landmarks that aren't points of the route, in order.
-fn Course.unlisted_landmarks(self, town: Town) -> List<Size> {
-  var unlisted = List<Size>()
-  for i, landmark in town.landmarks {
-    if not @route.has(landmark.at) { unlisted.push(i) }
-  }
-
-  unlisted
 }
 
 // The index of the first point whose way to the next one isn't clear.
@@ -137,75 +127,153 @@ pub fn Course.admit(self, town: Town) -> Course {
     @is_clear_after(i, town) and @leaves_out(landmark, town)
   }
 
+  if @barrier_fault(town) is some(fault) { fail fault }
+  if @end_fault(town) is some(fault) { fail fault }
+
+  additions = @additions(town)
+  waypoints = @with_landmarks(town, additions)
+  route =
+    Route.of(waypoints.map(it => it.at)) else fail Fault.no_room_for_landmark(additions[0].landmark)
+
+  prove route == points_of(waypoints)
+  prove every landmark in town.landmarks { route.has(landmark.at) }
+
+  // This is the route that's measured, and that advice keeps clear of. So it's the one that mustn't
+  // be blocked, whether or not the one that was sent is.
+  ground = Ground(town.streets, @barriers)
+  if first_blocked(route, ground) is some(i) { fail @blame(ground, waypoints[i], waypoints[i + 1]) }
+
+  Course { ..self, route }
+}
+
+// The landmark with this index is to be added at `at`, on the stretch with this one.
+data Addition { landmark: Size, at: Point, stretch: Size }
+
+spec fn Addition.suits(self, course: Course, town: Town) -> Bool {
+  course.leaves_out(@landmark, town)
+    and @at == town.landmarks[@landmark].at
+    and @stretch < course.route.size - 1
+}
+
+// Finds a stretch for each landmark that the route doesn't list, in the town's order. Of those at
+// one spot, only the first is added.
+fn Course.additions(self, town: Town) -> List<Addition> {
+  claim if succeeds {
+    (every addition in result { addition.suits(self, town) }) and every landmark in town.landmarks {
+      comes_near(@route, 100, landmark.at)
+        and (@route.has(landmark.at) or any addition in result { addition.at == landmark.at })
+    }
+  }
+
   prove every point in @route { comes_near(@route, 100, point) } by {
     nearness.comes_near_own_point(@route, 100, point)
   }
 
-  if @barrier_fault(town) is some(fault) { fail fault }
-  if @end_fault(town) is some(fault) { fail fault }
+  var additions = List<Addition>()
+  for landmark, Landmark { at, .. } in town.landmarks {
+    invariant every addition in additions {
+      addition.suits(self, town) and comes_near(@route, 100, addition.at)
+    }
 
-  unlisted = @unlisted_landmarks(town)
-  for i in unlisted {
-    if not goes_past(@route, town.landmarks[i].at) { fail Fault.far_from_landmark(i) }
+    invariant every earlier in town.landmarks[..landmark] {
+      comes_near(@route, 100, earlier.at)
+        and (@route.has(earlier.at) or any addition in additions { addition.at == earlier.at })
+    }
+
+    if @route.has(at) or additions.any(it => it.at == at) { continue }
+    stretch = first_stretch_near(@route, at) else fail Fault.far_from_landmark(landmark)
+    additions.push(Addition { landmark, at, stretch })
   }
 
-  route = Route.of(with_landmarks(@route, town)) else fail Fault.no_room_for_landmark(unlisted[0])
-
-  // This is the route that's measured, and that advice keeps clear of. So it's the one that mustn't
-  // be blocked, whether or not the one that was sent is.
-  i = first_blocked(route, Ground(town.streets, @barriers)) else return Course { ..self, route }
-  stretch = route[1..i + 1].count(point => @route.has(point))
-  fail @blame(town, stretch, Segment { from: route[i], to: route[i + 1] })
+  additions
 }
 
-// Says why a piece of this stretch is blocked, once the stretch has its added landmarks.
-fn Course.blame(self, town: Town, stretch: Size, piece: Segment) -> Fault {
-  as_sent = Segment { from: @route[stretch], to: @route[stretch + 1] }
-  if not Ground(town.streets, @barriers).is_clear(as_sent) { return :blocked_after(stretch) }
-
-  bend = [piece.to, piece.from].first_where(point => not @route.has(point))
-  landmark = town.landmarks.find_where(it => some(it.at) == bend)
-    else panic("a piece with no added landmark is the stretch as it was sent")
-  :blocked_by_bending(after: stretch, landmark: landmark)
-}
-
-fn goes_past(route: Route, point: Point) -> Bool {
-  claim result == comes_near(route, 100, point)
+fn first_stretch_near(route: Route, point: Point) -> Size? {
+  claim (result is not none) == comes_near(route, 100, point)
+  claim if result is some(stretch) { stretch < route.size - 1 }
 
   for i in 1..route.size {
     if Segment { from: route[i - 1], to: route[i] }.comes_within(near_enough_cm, point) {
-      return true
+      return i - 1
     }
   }
 
-  false
+  none
 }
 
-// Puts each landmark that the route doesn't list on the first stretch that's near enough.
-fn with_landmarks(route: Route, town: Town) -> List<Point> {
-  claim only_adds_landmarks(result, route, town)
+// A point of the route as it's entered. `stretch` is the player's own stretch that it begins or is
+// on, and `added_for` is its landmark, unless it's one of the player's own points.
+data Waypoint { at: Point, stretch: Size, added_for: Size? }
 
-  unlisted = town.landmarks.map(landmark => landmark.at).filter(at => not route.has(at))
-  var points: List<Point> = [route[0]]
-  for i in 1..route.size {
-    invariant points.filter(point => route.has(point)) == route[..i]
-    invariant every point in points { route.has(point) or unlisted.has(point) }
+fn Addition.waypoint(self) -> Waypoint {
+  Waypoint { at: @at, stretch: @stretch, added_for: @landmark }
+}
 
-    (from, to) = (route[i - 1], route[i])
-    passed = unlisted.filter(at => Segment { from, to }.comes_within(near_enough_cm, at))
+spec fn points_of(waypoints: [Waypoint]) -> [Point] { waypoints.map(it => it.at) }
 
-    // The sort is stable, so a tie keeps the town's order.
-    for at in passed.sorted_by(at => from.toward(at).length_squared()) {
-      invariant points.filter(point => route.has(point)) == route[..i]
-      invariant every point in points { route.has(point) or unlisted.has(point) }
+// The waypoint is one of the player's own points, or is at a landmark that they left out.
+spec fn Waypoint.suits(self, course: Course, town: Town) -> Bool {
+  landmark = @added_for else return course.route.has(@at)
+  course.leaves_out(landmark, town) and @at == town.landmarks[landmark].at
+}
 
-      points.push_unique(at)
+// Follows each of the route's points with the additions to the stretch that it begins.
+fn Course.with_landmarks(self, town: Town, additions: [Addition]) -> List<Waypoint> {
+  proved require every addition in additions { addition.suits(self, town) }
+  claim only_adds_landmarks(points_of(result), @route, town)
+  claim joins(points_of(result), @route[0], @route[@route.size - 1])
+  claim every addition in additions { points_of(result).has(addition.at) }
+  claim every waypoint in result { waypoint.suits(self, town) }
+
+  var waypoints = List<Waypoint>()
+  for stretch, from in @route {
+    invariant points_of(waypoints).filter(at => @route.has(at)) == @route[..stretch]
+    invariant if stretch > 0 { waypoints.size > 0 and waypoints[0].at == @route[0] }
+    invariant if stretch == @route.size { waypoints[waypoints.size - 1].at == @route[stretch - 1] }
+    invariant every waypoint in waypoints { waypoint.suits(self, town) }
+    invariant every addition in additions {
+      if addition.stretch < stretch { waypoints.has(addition.waypoint()) }
     }
 
-    points.push(to)
+    added = added_to(stretch, from, additions)
+    prove every waypoint in added { not @route.has(waypoint.at) }
+    prove points_of(added).filter(at => @route.has(at)).size == 0
+    spec before = waypoints
+    waypoints.push(Waypoint { at: from, stretch, added_for: none })
+    waypoints.extend(added)
+    prove points_of(waypoints) == points_of(before) + [from] + points_of(added)
   }
 
-  points
+  waypoints
+}
+
+// The nearest to the stretch's first point comes first. The sort is stable, so a tie keeps the
+// town's order.
+fn added_to(stretch: Size, from: Point, additions: [Addition]) -> List<Waypoint> {
+  claim every addition in additions {
+    if addition.stretch == stretch { result.has(addition.waypoint()) }
+  }
+
+  claim every waypoint in result {
+    any addition in additions {
+      addition.stretch == stretch and waypoint == addition.waypoint()
+    }
+  }
+
+  additions
+    .filter(it => it.stretch == stretch)
+    .sorted_by(it => from.toward(it.at).length_squared())
+    .map(it => it.waypoint())
+}
+
+// Says why the way from one waypoint to the next is blocked.
+fn Course.blame(self, ground: Ground, from: Waypoint, to: Waypoint) -> Fault {
+  as_sent = Segment { from: @route[from.stretch], to: @route[from.stretch + 1] }
+  if not ground.is_clear(as_sent) { return :blocked_after(from.stretch) }
+
+  bend = to.added_for else from.added_for
+  landmark = bend else panic("with no added landmark, the way is the stretch as it was sent")
+  :blocked_by_bending(after: from.stretch, landmark: landmark)
 }
 
 // Cuts the route where it first comes to each landmark. Runners have to pass the ends of these
