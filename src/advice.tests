@@ -2,7 +2,7 @@ import random
 import ./course { Route }
 import ./measurement { measure }
 import ./model
-import ./samples { at, bare, example_course, example_town, far_route, ladder, plaza, the_u }
+import ./samples { at, bare, example_course, example_town, far_route, ladder, the_u, town_round }
 import ./town { BarrierCount, BarrierLength, Landmark, Street }
 
 fn Advice.savings(self) -> List<Int> { @openings.map(opening => opening.saves_cm) }
@@ -99,10 +99,8 @@ test "a player who follows their advice gets just what it said, and no more open
     }
 
     route = world.random_detour(edit rng) else continue
-    (start, finish) = (route[0], route[route.size - 1])
-    landmarks =
-      List.filled_by(rng.below(3), _ => Landmark { name: "Well", at: route[rng.below(route.size)] })
-    town = Town { ..ladder(), streets: world.streets, start, finish, landmarks, max_barriers: 40 }
+    landmarks = List.filled_by(rng.below(3), _ => route[rng.below(route.size)])
+    town = Town { ..town_round(route, world.streets, landmarks), max_barriers: 40 }
     advice = on_course(town, Course { route, barriers: world.barriers })
     closed = Course { route, barriers: world.barriers + advice.openings.map(it => it.barrier()) }
     expect advice.fits and closed.is_valid(town)
@@ -116,16 +114,14 @@ test "a player who follows their advice gets just what it said, and no more open
 test "advice can be followed with the points that were sent, though its gate crosses their line" {
   // The route is sent just south of a thin wall, and its landmark draws it to the north.
   route: Route = [at(500, 100), at(500, 960), at(9500, 960)]
-  town = Town {
-    ..plaza(route, [at(5000, 1060)]),
-    streets: [
-      Street { name: "South", west: 0, south: 0, east: 10_000, north: 990 },
-      Street { name: "North", west: 0, south: 991, east: 10_000, north: 2000 },
-      Street { name: "West", west: 0, south: 0, east: 4000, north: 2000 },
-      Street { name: "East", west: 4100, south: 0, east: 10_000, north: 2000 },
-    ],
-  }
+  streets: List<Street> = [
+    Street { name: "South", west: 0, south: 0, east: 10_000, north: 990 },
+    Street { name: "North", west: 0, south: 991, east: 10_000, north: 2000 },
+    Street { name: "West", west: 0, south: 0, east: 4000, north: 2000 },
+    Street { name: "East", west: 4100, south: 0, east: 10_000, north: 2000 },
+  ]
 
+  town = town_round(route, streets, [at(5000, 1060)])
   advice = on_course(town, bare(route).admit(town))
   closed = Course { route, barriers: advice.openings.map(opening => opening.barrier()) }
   expect advice.fits
@@ -143,7 +139,7 @@ test "a course that gains landmarks is measured by them, and its advice can be f
   near = world.free_points().filter(point => model.stretch_near(point, route) is not none)
   for _ in 0..10 {
     landmarks = List.filled_by(1 + rng.below(3), _ => near[rng.below(near.size)])
-    town = Town { ..plaza(route, landmarks), streets: world.streets, max_barriers: 40 }
+    town = Town { ..town_round(route, world.streets, landmarks), max_barriers: 40 }
     entered = Course { route, barriers: world.barriers }.admit(
       town
     ) catch :blocked_by_bending(_, _) {

@@ -1,6 +1,6 @@
 import random
 import ./model
-import ./samples { across_low_road, at, high_route, ladder, ladder_with_sights, plaza }
+import ./samples { across_low_road, at, high_route, ladder, ladder_with_sights, plaza, town_round }
 import ./town { Street }
 
 // None of the courses that this is given gains a landmark, so each is valid unless it has a fault.
@@ -178,7 +178,7 @@ test "a course is entered or refused as the model says, among blocks and barrier
     route.extend(walk)
     if rng.below(4) == 0 { route[rng.below(route.size)] = free[rng.below(free.size)] }
     landmarks = List.filled_by(rng.below(6), _ => free[rng.below(free.size)])
-    town = Town { ..plaza(route, landmarks), streets: world.streets }
+    town = town_round(route, world.streets, landmarks)
     expect verdict_on(Course { route, barriers: world.barriers }, town)
       == model_verdict(route, landmarks, stretch => world.allows(fences, stretch))
   }
@@ -202,7 +202,7 @@ test "landmarks about 100 cm from a route of any size are added as the model say
 
     // Without the ones that are too far, the rest show their order.
     for listed in [landmarks, landmarks.filter(at => model.stretch_near(at, route) is not none)] {
-      town = Town { ..plaza(route, listed), streets: [whole_map] }
+      town = town_round(route, [whole_map], listed)
       expect verdict_on(Course { route, barriers: [] }, town)
         == model_verdict(route, listed, _ => true)
     }

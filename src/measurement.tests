@@ -1,6 +1,6 @@
 import random
 import ./model
-import ./samples { across_low_road, at, high_route, ladder, ladder_with_sights, plaza }
+import ./samples { across_low_road, at, high_route, ladder, ladder_with_sights, plaza, town_round }
 import ./town { Landmark }
 
 fn points_of(tape: Tape) -> List<Point> {
@@ -75,7 +75,7 @@ fn total_with_gap(south_end: Point, north_end: Point) -> Int {
     Segment { from: north_end, to: at(north_end.x, 1000) },
   ]
 
-  measure(Town { ..plaza(route, []), streets }, Course { route, barriers }).line.total_cm
+  measure(town_round(route, streets), Course { route, barriers }).line.total_cm
 }
 
 test "a slanted gap of 83 cm is shut, and costs a whole detour, but one of 85 cm is open" {
@@ -89,16 +89,11 @@ test "a gap is shut just when it's under 60 cm both east-west and north-south" {
   expect if east.abs() < 60 and north < 60 { total_cm == 15_182 } else { total_cm < 9100 }
 }
 
-// A random walk through the model's world, with landmarks at two of its points.
+// A random walk through the model's world, with landmarks at up to two of its points.
 fn random_course(edit rng: random.Rng, world: model.World) -> (Town, Course)? {
   route = try world.random_walk(edit rng)
-  landmarks = List.filled_by(rng.below(3), i => {
-    Landmark { name: "Landmark {i}", at: route[rng.below(route.size)] }
-  })
-
-  (start, finish) = (route[0], route[route.size - 1])
-  town = Town { ..ladder(), streets: world.streets, start, finish, landmarks }
-  (town, Course { route, barriers: world.barriers })
+  landmarks = List.filled_by(rng.below(3), _ => route[rng.below(route.size)])
+  (town_round(route, world.streets, landmarks), Course { route, barriers: world.barriers })
 }
 
 test "the total is the model's shortest way past the landmarks, rounded down" (seed: u32) {

@@ -1,7 +1,9 @@
 import random
 import ./ground { Ground }
 import ./model
-import ./samples { at, example_course, example_town, far_route, high_route, ladder, the_u }
+import ./samples {
+  at, example_course, example_town, far_route, high_route, ladder, the_u, town_round,
+}
 import ./town { Landmark, Street }
 
 fn openings_in(town: Town, route: [Point], barriers: [Segment] = []) -> List<Opening> {
@@ -95,8 +97,8 @@ fn round_a_kiosk(cm: Int) -> List<Opening> {
     Street { name: "East", west: 500_001, south: 0, east: 1_000_000, north: 2000 },
   ]
 
-  (start, finish) = (at(500_000 - cm, 1000), at(500_001 + cm, 1000))
-  openings_in(Town { ..ladder(), streets, start, finish }, [start, at(500_000, 1500), finish])
+  route = [at(500_000 - cm, 1000), at(500_000, 1500), at(500_001 + cm, 1000)]
+  openings_in(town_round(route, streets), route)
 }
 
 test "a gate that saves just over 0.01 mm is an opening, and one that saves just under isn't" {
@@ -121,15 +123,9 @@ fn compare_with_model(seed: u32) -> Int {
   var rng = random.new(seed)
   world = if seed % 4 == 0 { model.random_world(edit rng) } else { model.random_grid(edit rng) }
   route = world.random_detour(edit rng) else return 0
-  (start, finish, sight) = (route[0], route[route.size - 1], route[rng.below(route.size)])
-  landmarks: List<Landmark> = if seed % 3 == 0 {
-    [Landmark { name: "Well", at: sight }]
-  } else {
-    []
-  }
-
-  stops = [start] + landmarks.map(landmark => landmark.at) + [finish]
-  town = Town { ..ladder(), streets: world.streets, start, finish, landmarks }
+  landmarks: List<Point> = if seed % 3 == 0 { [route[rng.below(route.size)]] } else { [] }
+  town = town_round(route, world.streets, landmarks)
+  stops = [town.start] + landmarks + [town.finish]
   openings = openings_in(town, route, world.barriers)
 
   (closed, real) = (openings.map(opening => opening.barrier()), world.gates_beside(route))

@@ -63,7 +63,7 @@ pub fn example_town() -> Town { json.decode<Town>(example_town_json) }
 pub fn example_course() -> Course { json.decode<Course>(example_course_json) }
 
 // Two long roads, joined by six cross streets. The start and the finish are at their south ends.
-pub fn six_crossings() -> Town {
+pub fn the_u() -> Town {
   var streets: List<Street> = [
     Street { name: "West Rd", west: 0, south: 0, east: 1000, north: 61_000 },
     Street { name: "East Rd", west: 20_000, south: 0, east: 21_000, north: 61_000 },
@@ -71,11 +71,11 @@ pub fn six_crossings() -> Town {
 
   for k in 1..=6 {
     south = 10_000 * k
-    streets.push(Street { name: "Cross St {k}", west: 0, south, east: 21_000, north: south + 1000 })
+    streets.push(Street { name: "Cross {k}", west: 0, south, east: 21_000, north: south + 1000 })
   }
 
   Town {
-    name: "Six Crossings",
+    name: "The U",
     streets,
     start: at(500, 500),
     finish: at(20_500, 500),
@@ -83,13 +83,6 @@ pub fn six_crossings() -> Town {
     target_cm: 138_000,
     max_barriers: 6,
   }
-}
-
-// The same, with the names that the ticket on advice gives its streets.
-pub fn the_u() -> Town {
-  town = six_crossings()
-  streets = town.streets.map(street => Street { ..street, name: street.name.replace(" St ", " ") })
-  Town { ..town, name: "The U", streets }
 }
 
 // Up West Rd, along the last cross street and down East Rd.
@@ -103,14 +96,31 @@ pub fn one_barrier_course() -> Course {
   Course { route: far_route(), barriers: [barrier] }
 }
 
-// The town, with landmarks at just these spots.
-pub fn with_landmarks_at(town: Town, spots: [Point]) -> Town {
-  Town { ..town, landmarks: spots.map(spot => Landmark { name: "Landmark", at: spot }) }
+fn landmarks_at(spots: [Point]) -> List<Landmark> {
+  spots.map(spot => Landmark { name: "Landmark", at: spot })
 }
 
-// One square of 100 m, which starts and finishes where the route does.
-pub fn plaza(route: Route, landmarks: [Point]) -> Town {
-  streets: List<Street> = [Street { name: "Plaza", west: 0, south: 0, east: 10_000, north: 10_000 }]
-  (start, finish) = (route[0], route[route.size - 1])
-  with_landmarks_at(Town { ..the_u(), name: "The plaza", streets, start, finish }, landmarks)
+// The town, with landmarks at just these spots.
+pub fn with_landmarks_at(town: Town, spots: [Point]) -> Town {
+  Town { ..town, landmarks: landmarks_at(spots) }
+}
+
+// A town of these streets, which starts and finishes where the route does.
+pub fn town_round(route: [Point], streets: [Street], landmarks: [Point] = []) -> Town {
+  Town {
+    name: "Town",
+    streets: copy streets,
+    start: route[0],
+    finish: route[route.size - 1],
+    landmarks: landmarks_at(landmarks),
+    target_cm: 25_000,
+    max_barriers: 6,
+    longest_barrier_cm: 2500,
+  }
+}
+
+// One square of 100 m.
+pub fn plaza(route: [Point], landmarks: [Point]) -> Town {
+  square = Street { name: "Plaza", west: 0, south: 0, east: 10_000, north: 10_000 }
+  town_round(route, [square], landmarks)
 }

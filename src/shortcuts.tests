@@ -5,7 +5,7 @@ import ./geometry { Segment }
 import ./ground { Ground }
 import ./measurement
 import ./model
-import ./samples { across_low_road, at, high_route, ladder }
+import ./samples { across_low_road, at, high_route, ladder, town_round }
 import ./taut
 import ./town { Street }
 
@@ -162,7 +162,7 @@ fn is_taken(shortcut: [Point], runners: [Point], world: model.World) -> Bool {
 
 // Returns the number of shortcuts.
 fn compare_with_model(world: model.World, route: [Point]) -> Int {
-  (town, fences) = (Town { ..ladder(), streets: world.streets }, world.fences())
+  (town, fences) = (town_round(route, world.streets), world.fences())
   leg = taut.pull(Ground(world.streets, world.barriers), route)
   shortcuts = shortcuts_in(town, route, world.barriers)
   distances = Map.of(Set.of(leg).keys(), point => (point, world.distances_from(point)))
@@ -207,10 +207,9 @@ test "each shortcut in a measurement is one that its runners take" (seed: u32) {
   for _ in 0..20 {
     world = model.random_grid(edit rng)
     route = random_tour(edit rng, world, most_stops: 12) else continue
-    (start, finish) = (route[0], route[route.size - 1])
-    town = Town { ..ladder(), streets: world.streets, start, finish }
+    town = town_round(route, world.streets)
     measured = measurement.measure(town, Course { route, barriers: world.barriers })
-    runners = [start] + measured.line.sections.map(section => section.to)
+    runners = [town.start] + measured.line.sections.map(section => section.to)
     for shortcut in measured.shortcuts { expect is_taken(shortcut.line, runners, world) }
   }
 }

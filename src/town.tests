@@ -1,12 +1,12 @@
 import random
 import ./model
-import ./samples { ladder }
+import ./samples { town_round }
 
 test "a line can be run on the streets that it's given, and needs each of them" (seed: u32) {
   set_time_limit(120s)
   var rng = random.new(seed)
   world = if seed % 2 == 0 { model.random_world(edit rng) } else { model.random_grid(edit rng) }
   walk = world.random_walk(edit rng) else return
-  names = Town { ..ladder(), streets: world.streets }.streets_along(walk)
+  names = town_round(walk, world.streets).streets_along(walk)
   expect world.are_directions(names, walk)
 }

@@ -5,9 +5,7 @@ import ../geometry { Segment }
 import ../main {
   enter, pass_a_night, post_town, refusal, refusal_in_full, send, sign_up, totals, with_server,
 }
-import ../samples {
-  at, example_course, example_town, far_route, one_barrier_course, six_crossings, the_u,
-}
+import ../samples { at, example_course, example_town, far_route, one_barrier_course, the_u }
 import ../town { BarrierLength, Town }
 
 with scenarios
@@ -68,7 +66,7 @@ test "a barrier that's a hair too long is refused, and the earlier course is mea
 
 test "it takes five barriers to close five streets" {
   with_server(() => {
-    (town, ann) = (post_town(six_crossings()), sign_up("ann"))
+    (town, ann) = (post_town(the_u()), sign_up("ann"))
     expect refusal(send(ann, town, one_barrier_course())) == "422 barrier_too_long barriers[0]"
     barriers = [10_000, 20_000, 30_000, 40_000, 50_000].map(y => {
       Segment { from: at(10_000, y), to: at(10_000, y + 1000) }

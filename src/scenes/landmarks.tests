@@ -7,8 +7,10 @@ import ../main {
   advice_of, enter, pass_a_night, post_town, refusal, refusal_in_full, send, sign_up, totals,
   with_server,
 }
-import ../samples { at, bare, far_route, one_barrier_course, plaza, the_u, with_landmarks_at }
-import ../town { Street, Town }
+import ../samples {
+  at, bare, far_route, one_barrier_course, plaza, the_u, town_round, with_landmarks_at,
+}
+import ../town { Street }
 
 with scenarios
 
@@ -115,8 +117,8 @@ test "a stretch that bends into a curb is refused with its landmark, and can be 
     ]
 
     landmarks = [at(18_000, 1420), at(15_000, 1200)]
-    town = post_town(Town { ..plaza([west, east], landmarks), streets })
-    backward = post_town(Town { ..plaza([east, west], landmarks), streets })
+    town = post_town(town_round([west, east], streets, landmarks))
+    backward = post_town(town_round([east, west], streets, landmarks))
     expect refusal_in_full(send(ann, town, bare([west, east]))) == blocked_by_bending_to(1)
     expect refusal_in_full(send(ann, backward, bare([east, west]))) == blocked_by_bending_to(1)
 

@@ -4,20 +4,21 @@ import server/scenarios { anonymous, kill, set_disk_fault, start, stored_rows }
 import ../main {
   advice_of, enter, listed_town, log_in, pass_a_night, sign_up, standings_of, totals, with_old_data,
 }
-import ../samples { one_barrier_course, six_crossings }
+import ../samples { one_barrier_course, the_u }
 import ./turns { expect_to_take_turns }
 
 with scenarios
 
 // The program wrote this in a scene, before towns had `longest_barrier_cm`. The log's padding has
-// been cut off. Ann and Bo each entered the one-barrier course in Six Crossings. Hers was measured
-// on the first night, and his is waiting for the second.
+// been cut off. Ann and Bo each entered the one-barrier course in the U, which had other names
+// then. Hers was measured on the first night, and his is waiting for the second.
 const data_before_length_limit: [(Str, [u8])] = embed "../../test/before_length_limit/"
 
 test "a town that was saved with no limit on a barrier's length is played without one" {
   with_old_data(data_before_length_limit, () => {
     town = listed_town(anonymous(), 0)
-    expect anonymous().get(town).json_at("town") == json.encode(six_crossings())
+    as_saved = json.encode(the_u()).replace("The U", "Six Crossings").replace("Cross ", "Cross St ")
+    expect anonymous().get(town).json_at("town") == as_saved
     expect anonymous().get(town).json_at("town.longest_barrier_cm") == "null"
     expect anonymous().get("{town}/map.svg").body.contains("up to 6 barriers of any length")
 
