@@ -92,12 +92,7 @@ test "a player who follows their advice gets just what it said, and no more open
   set_time_limit(120s)
   var rng = random.new(seed)
   for _ in 0..5 {
-    world = if rng.below(4) == 0 {
-      model.random_world(edit rng)
-    } else {
-      model.random_grid(edit rng)
-    }
-
+    world = model.random_world_or_grid(edit rng, one_in: 4)
     route = world.random_detour(edit rng) else continue
     landmarks = List.filled_by(rng.below(3), _ => route[rng.below(route.size)])
     town = Town { ..town_round(route, world.streets, landmarks), max_barriers: 40 }
@@ -134,7 +129,7 @@ test "a course that gains landmarks is measured by them, and its advice can be f
 ) {
   set_time_limit(120s)
   var rng = random.new(seed)
-  world = if seed % 4 == 0 { model.random_world(edit rng) } else { model.random_grid(edit rng) }
+  world = model.random_world_or_grid(edit rng, one_in: 4)
   route = world.random_detour(edit rng) else return
   near = world.free_points().filter(point => model.stretch_near(point, route) is not none)
   for _ in 0..10 {

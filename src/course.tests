@@ -169,7 +169,7 @@ fn model_verdict(route: Route, landmarks: [Point], is_clear: fn(Segment) -> Bool
 test "a course is entered or refused as the model says, among blocks and barriers" (seed: u32) {
   set_time_limit(120s)
   var rng = random.new(seed)
-  world = if seed % 2 == 0 { model.random_world(edit rng) } else { model.random_grid(edit rng) }
+  world = model.random_world_or_grid(edit rng, one_in: 2)
   walk = world.random_walk(edit rng) else return
   (fences, free) = (world.fences(), world.free_points())
   for _ in 0..20 {

@@ -27,7 +27,7 @@ test "a gate goes on over streets that share an edge" {
 test "only real gates are found, and each real one stops the same runs as one of them" (seed: u32) {
   set_time_limit(120s)
   var rng = random.new(seed)
-  world = if seed % 2 == 0 { model.random_world(edit rng) } else { model.random_grid(edit rng) }
+  world = model.random_world_or_grid(edit rng, one_in: 2)
   route = (world.random_walk(edit rng) else return).first_items(3)
   (ground, free) = (Ground(world.streets, world.barriers), world.free_points())
   places = List.filled_by(5, _ => free[rng.below(free.size)])

@@ -122,7 +122,7 @@ test "the total is the model's shortest way past the landmarks, rounded down" (s
 test "a course has shortcuts exactly when runners beat its route, and each is real" (seed: u32) {
   set_time_limit(120s)
   var rng = random.new(seed)
-  world = if seed % 4 == 0 { model.random_world(edit rng) } else { model.random_grid(edit rng) }
+  world = model.random_world_or_grid(edit rng, one_in: 4)
   (town, course) = random_course(edit rng, world) else return
   (Measurement { line, route_cm, shortcuts, .. }, fences) = (measure(town, course), world.fences())
   lost_cm = route_cm - line.total_cm
@@ -131,11 +131,7 @@ test "a course has shortcuts exactly when runners beat its route, and each is re
   saved_cm = shortcuts.sum(shortcut => shortcut.saves_cm)
   expect saved_cm <= lost_cm + shortcuts.size
   expect lost_cm <= shortcuts.size * (saved_cm + shortcuts.size) + 1
-  for Shortcut { line: way, .. } in shortcuts {
-    for i in 1..way.size {
-      expect world.allows(fences, Segment { from: way[i - 1], to: way[i] })
-    }
-  }
+  for Shortcut { line: way, .. } in shortcuts { expect world.allows_line(fences, way) }
 }
 
 // The barriers in any order, and each from either end.

@@ -59,6 +59,11 @@ pub fn random_grid(edit rng: random.Rng) -> World {
   world
 }
 
+// One time in `one_in`, this is a `random_world`, and otherwise it's a `random_grid`.
+pub fn random_world_or_grid(edit rng: random.Rng, one_in: Size) -> World {
+  if rng.below(one_in) == 0 { random_world(edit rng) } else { random_grid(edit rng) }
+}
+
 fn side(a: (Int, Int), b: (Int, Int), c: (Int, Int)) -> Int {
   (b.0 - a.0) * (c.1 - a.1) - (b.1 - a.1) * (c.0 - a.0)
 }
@@ -125,6 +130,14 @@ pub fn World.fences(self) -> List<Segment> {
 pub fn World.allows(self, fences: [Segment], stretch: Segment) -> Bool {
   @is_paved(stretch.from.x, stretch.from.y)
     and not fences.any(fence => runs_into(stretch, scaled(fence.from), scaled(fence.to)))
+}
+
+pub fn World.allows_line(self, fences: [Segment], line: [Point]) -> Bool {
+  for i in 1..line.size {
+    if not @allows(fences, Segment { from: line[i - 1], to: line[i] }) { return false }
+  }
+
+  true
 }
 
 // Every point of the lattice where a runner fits.

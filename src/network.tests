@@ -44,10 +44,7 @@ test "the line is legal, and as short as any that the model finds" (seed: u32) {
     expect (found is not none) == shortest.has(to)
     line = found else continue
     expect line.first() == some(from) and line.last() == some(to)
-    for i in 1..line.size {
-      expect world.allows(fences, Segment { from: line[i - 1], to: line[i] })
-    }
-
+    expect world.allows_line(fences, line)
     nm = length.of_line(line)
     expect network.distance_to(search, network.spot(to)) == some(nm)
     expect shortest.get(to) is some(cm) and (F64(nm) / 1e7 - cm).abs() < 1e-5

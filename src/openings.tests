@@ -121,7 +121,7 @@ fn model_cm(world: model.World, stops: [Point], closed: [Segment]) -> F64 {
 // Returns the number of openings.
 fn compare_with_model(seed: u32) -> Int {
   var rng = random.new(seed)
-  world = if seed % 4 == 0 { model.random_world(edit rng) } else { model.random_grid(edit rng) }
+  world = model.random_world_or_grid(edit rng, one_in: 4)
   route = world.random_detour(edit rng) else return 0
   landmarks: List<Point> = if seed % 3 == 0 { [route[rng.below(route.size)]] } else { [] }
   town = town_round(route, world.streets, landmarks)

@@ -170,9 +170,7 @@ fn compare_with_model(world: model.World, route: [Point]) -> Int {
   for Shortcut { line, streets, .. } in shortcuts {
     expect cm_wasted(line, distances).abs() < 0.000_01
     expect world.are_directions(streets, line)
-    for i in 1..line.size {
-      expect world.allows(fences, Segment { from: line[i - 1], to: line[i] })
-    }
+    expect world.allows_line(fences, line)
   }
 
   // One shortcut saves all that can be saved. Several may save less, but not by this much.
@@ -197,7 +195,7 @@ fn random_tour(edit rng: random.Rng, world: model.World, most_stops: Int = 4) ->
 test "each shortcut has the model's ends, saving and streets, and none is left out" (seed: u32) {
   set_time_limit(120s)
   var rng = random.new(seed)
-  world = if seed % 4 == 0 { model.random_world(edit rng) } else { model.random_grid(edit rng) }
+  world = model.random_world_or_grid(edit rng, one_in: 4)
   _ = compare_with_model(world, random_tour(edit rng, world) else return)
 }
 

@@ -1,6 +1,5 @@
 import math { pi }
 import random
-import ./geometry { Segment }
 import ./length
 import ./model
 import ./network { Network }
@@ -30,10 +29,7 @@ test "a taut route is legal, goes round the same things, and has no slack" (seed
   (ground, fences) = (Ground(world.streets, world.barriers), world.fences())
   string = pull(ground, route)
   expect string.first() == route.first() and string.last() == route.last()
-  for i in 1..string.size {
-    expect world.allows(fences, Segment { from: string[i - 1], to: string[i] })
-  }
-
+  expect world.allows_line(fences, string)
   for fence in fences {
     expect (model.angle_round(fence.from, string) - model.angle_round(fence.from, route)).abs() < pi
   }
