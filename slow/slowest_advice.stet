@@ -4,7 +4,8 @@ import random
 import /src/course { Course }
 import /src/geometry { Point, Segment }
 import /src/town { Landmark }
-import /test/largest_advice { crossing, grid, snake, spacing, within_a_minute }
+import /test/large_town { crossing, grid, snake, spacing }
+import /test/largest_advice { within_a_minute }
 
 // Tiny blocks put over a million runs in sight. Each of the 13 legs snakes through the south of the
 // town and then goes round the rest, which is all open to its runners.

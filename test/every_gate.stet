@@ -1,6 +1,7 @@
-// Checks advice by the ticket's own words, in small random towns that lie on no lattice. It tries
-// every gate at every centimeter, as a real barrier, in the search that's proved to find the
-// shortest line. So unlike src/model.tests, it doesn't assume that a gate makes no new corners.
+// Checks advice by the rules in README.md and NOTES.md, in small random towns that lie on no
+// lattice. It tries every gate at every centimeter, as a real barrier, in the search that's proved
+// to find the shortest line. So unlike src/model.tests, it doesn't assume that a gate makes no new
+// corners.
 import random
 import /src/course { Course }
 import /src/geometry { Point, Segment }

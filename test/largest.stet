@@ -1,5 +1,8 @@
-// Sends the largest towns and courses to the built server, and checks that they outlast a kill. The
-// server only measures at midnight, so this then calls its measuring code directly.
+// Checks three things in the largest towns:
+// - A route with many laps costs little more to measure than one with none.
+// - The built server adds twelve landmarks to the longest route that has room for them.
+// - It accepts the largest towns and courses, and they outlast a kill.
+// The server only measures at midnight, so this calls its measuring code directly.
 import exec
 import json { Json }
 import math { tau }
@@ -11,18 +14,13 @@ import /src/course { Course }
 import /src/geometry { Point, Segment }
 import /src/measurement
 import /src/town { Landmark, Street, Town }
+import ./large_town { crossing, grid, spacing }
 
 data Login is Json { name: Text, password: Text }
 data LoggedIn is Json { token: Text }
 data Posted is Json { id: Text }
 data Entered is Json { course: Course }
 data Entries is Json { items: List<Entered> }
-
-const spacing = 33_000
-
-fn crossing(column: Int, row: Int) -> Point {
-  Point { x: column * spacing + 250, y: row * spacing + 250 }
-}
 
 // A staircase from corner to corner and back, again and again, so that nearly every point is a
 // bend.
@@ -37,25 +35,14 @@ fn largest_route() -> List<Point> {
   route
 }
 
-// Thirty streets each way make the most corners, and wide ones put them all in sight of each other.
+// Its streets and landmarks have the longest names. Wide streets put all of its corners in sight of
+// each other.
 fn largest_town(width: Int) -> Town {
-  var streets = List<Street>()
-  for i in 0..30 {
-    (low, high, name) = (i * spacing, i * spacing + width, "🏃".repeat(80))
-    streets.push(Street { name, west: low, south: 0, east: high, north: 1_000_000 })
-    streets.push(Street { name, west: 0, south: low, east: 1_000_000, north: high })
-  }
-
   route = largest_route()
-  Town {
-    name: "Gridlock",
-    streets,
-    start: route[0],
-    finish: route[199],
-    landmarks: List.filled_by(12, i => Landmark { name: "🏁".repeat(80), at: route[i + 1] }),
-    target_cm: 4_219_500,
-    max_barriers: 40,
-  }
+  landmarks = List.filled_by(12, i => Landmark { name: "🏁".repeat(80), at: route[i + 1] })
+  town = grid(List.filled(60, width), 1_000_000, route, landmarks)
+  streets = town.streets.map(street => Street { ..street, name: "🏃".repeat(80) })
+  Town { ..town, streets, target_cm: 4_219_500 }
 }
 
 fn largest_course() -> Course {
