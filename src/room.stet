@@ -116,7 +116,7 @@ spec fn overlap(a: Int, b: Int, c: Int, d: Int, margin: Int) -> Bool {
 }
 
 // Whether the stretch and the rectangle aren't 30 cm apart along either axis, or along its normal.
-spec fn comes_near(stretch: Segment, west: Int, east: Int, south: Int, north: Int) -> Bool {
+spec fn encroaches_on(stretch: Segment, west: Int, east: Int, south: Int, north: Int) -> Bool {
   Segment { from, to } = stretch
   (x, y) = (from.y - to.y, to.x - from.x)
   lowest = (if x > 0 { west - 30 } else { east + 30 }) * x
@@ -134,7 +134,7 @@ spec fn is_inside(a: Int, b: Int, at: Fraction, low: Int, high: Int) -> Bool {
 
 // Returns a place where the stretch is within 30 cm of the rectangle.
 spec fn place_near(stretch: Segment, west: Int, east: Int, south: Int, north: Int) -> Fraction {
-  require west <= east and south <= north and comes_near(stretch, west, east, south, north)
+  require west <= east and south <= north and encroaches_on(stretch, west, east, south, north)
   claim result.is_proper()
   claim is_inside(stretch.from.x, stretch.to.x, result, west - 30, east + 30)
   claim is_inside(stretch.from.y, stretch.to.y, result, south - 30, north + 30)
@@ -234,7 +234,7 @@ proof fn misses_end(stretch: Segment, barrier: Segment, end: Point) {
         to: end,
       })))
 
-  if comes_near(stretch, end.x, end.x, end.y, end.y) {
+  if encroaches_on(stretch, end.x, end.x, end.y, end.y) {
     at = place_near(stretch, end.x, end.x, end.y, end.y)
     on = Fraction { part: if end == barrier.from { 0 } else { at.whole }, whole: at.whole }
     prove are_near(stretch, at, barrier, on)

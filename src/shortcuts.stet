@@ -16,7 +16,7 @@ pub Shortcut is Json
 pub const rounding_nm = 10_000
 
 // Whether runners on this stretch come level with the point, with nothing in between.
-fn goes_past(ground: Ground, from: Point, to: Point, point: Point) -> Bool {
+fn comes_level_with(ground: Ground, from: Point, to: Point, point: Point) -> Bool {
   if point == from or point == to { return true }
   heading = from.toward(to)
   from.along(heading) < point.along(heading) < to.along(heading)
@@ -34,7 +34,7 @@ fn passing_of(ground: Ground, line: [Point], at: Point) -> Passing? {
   var passings = List<Passing>()
   for stretch in 0..line.size - 1 {
     (from, to) = (line[stretch], line[stretch + 1])
-    if not goes_past(ground, from, to, at) { continue }
+    if not comes_level_with(ground, from, to, at) { continue }
     passings.push(Passing {
       at,
       stretch,
@@ -70,22 +70,22 @@ fn meetings_of(town: Town, ground: Ground, line: [Point], leg: [Point]) -> List<
 }
 
 // The runners' line for one leg, and its length.
-data Run { line: List<Point>, nm: Int }
+data RunnersLine { line: List<Point>, nm: Int }
 
 // The taut line from one point to a later one, which goes the runners' way round everything.
-fn Run.line_between(self, ground: Ground, from: Passing, to: Passing) -> List<Point> {
+fn RunnersLine.line_between(self, ground: Ground, from: Passing, to: Passing) -> List<Point> {
   taut.pull(ground, [from.at] + @line[from.stretch..to.stretch + 1] + [to.at])
 }
 
 // Roughly that line's length, which is quicker to find.
-fn Run.nm_between(self, from: Passing, to: Passing) -> Int {
+fn RunnersLine.nm_between(self, from: Passing, to: Passing) -> Int {
   if from.stretch == to.stretch { return length.between(from.at, to.at) }
   from.to_finish + to.from_start - @nm
 }
 
 // Returns the meeting between `first` and `last` that's least out of the runners' way. Going by it
 // may cost them no more than they save before it, and no more than they save after it.
-fn Run.nearest_meeting(self, meetings: [Meeting], first: Size, last: Size) -> Size? {
+fn RunnersLine.nearest_meeting(self, meetings: [Meeting], first: Size, last: Size) -> Size? {
   (from, to) = (meetings[first], meetings[last])
   direct = @nm_between(from.passing, to.passing)
   var best: (Size, Int)? = none
@@ -112,7 +112,7 @@ fn is_shortest(network: Network, line: [Point]) -> Bool {
 }
 
 // Returns none if the runners aren't back on the route anywhere in the piece.
-fn Run.cut(self, network: Network, meetings: [Meeting], piece: Piece) -> (Piece, Piece)? {
+fn RunnersLine.cut(self, network: Network, meetings: [Meeting], piece: Piece) -> (Piece, Piece)? {
   Piece { first, last, line } = piece
   middle = try @nearest_meeting(meetings, first, last)
   before = @line_between(network.ground, meetings[first].passing, meetings[middle].passing)
@@ -131,7 +131,7 @@ fn Run.cut(self, network: Network, meetings: [Meeting], piece: Piece) -> (Piece,
 // wide of would count as one.
 pub fn on_leg(town: Town, network: Network, leg: [Point]) -> List<Shortcut> {
   line = network.shortest_line(leg[0], leg[leg.size - 1]) else panic("the leg gets there")
-  run = Run { line, nm: length.of_line(line) }
+  runners = RunnersLine { line, nm: length.of_line(line) }
   meetings = meetings_of(town, network.ground, line, leg)
 
   // `ahead` has the rest of the leg, with the nearest piece last.
@@ -141,7 +141,7 @@ pub fn on_leg(town: Town, network: Network, leg: [Point]) -> List<Shortcut> {
     by_route = meetings[piece.last].by_route - meetings[piece.first].by_route
     saved = by_route - length.of_line(piece.line)
     if saved <= rounding_nm { continue }
-    if run.cut(network, meetings, piece) is some((before, after)) {
+    if runners.cut(network, meetings, piece) is some((before, after)) {
       ahead.extend([after, before])
     } else {
       (saves_cm, streets) = ((saved + nm_per_cm / 2) / nm_per_cm, town.streets_along(piece.line))
