@@ -1,7 +1,7 @@
 // Tells a player all that's left to close, and what the course would then be. It's only advice, so
 // nothing that qualifies or ranks a course reads it.
 import json { Json }
-import ./course { Barriers, Course, is_short_enough }
+import ./course { are_within_limits, Barriers, Course }
 import ./geometry { Segment }
 import ./ground { Ground }
 import ./measurement { Measurement }
@@ -22,11 +22,6 @@ pub Advice is Json
 
 spec fn Advice.closed_barriers(self, course: Course) -> [Segment] {
   course.barriers + @openings.map(opening => Segment { from: opening.from, to: opening.to })
-}
-
-spec fn are_within_limits(barriers: [Segment], town: Town) -> Bool {
-  barriers.size <= town.max_barriers
-    and every barrier in barriers { is_short_enough(barrier, town) }
 }
 
 // All that's proved of saved advice. Which gates it lists is only tested.

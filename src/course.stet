@@ -25,10 +25,15 @@ pub type Fault =
   | blocked_by_bending(after: Size, landmark: Size)
 
 // By Pythagoras, with nothing rounded.
-pub spec fn is_short_enough(barrier: Segment, town: Town) -> Bool {
+spec fn is_short_enough(barrier: Segment, town: Town) -> Bool {
   limit = town.longest_barrier_cm else return true
   Segment { from, to } = barrier
   (to.x - from.x) * (to.x - from.x) + (to.y - from.y) * (to.y - from.y) <= limit * limit
+}
+
+pub spec fn are_within_limits(barriers: [Segment], town: Town) -> Bool {
+  barriers.size <= town.max_barriers
+    and every barrier in barriers { is_short_enough(barrier, town) }
 }
 
 // Whether the stretch from this point of the route to the next keeps clear of curbs and barriers.
@@ -44,11 +49,7 @@ spec fn Course.leaves_out(self, landmark: Int, town: Town) -> Bool {
 // A valid course lists every landmark, and can always be measured, since its own route is one way
 // round.
 pub fn Course.is_valid(self, town: Town) -> Bool {
-  claim if result {
-    @barriers.size <= town.max_barriers
-      and tours(@route, town)
-      and every barrier in @barriers { is_short_enough(barrier, town) }
-  }
+  claim if result { are_within_limits(@barriers, town) and tours(@route, town) }
 
   @barrier_fault(town) is none
     and @end_fault(town) is none

@@ -23,8 +23,7 @@ pub spec fn true_nm(a: Point, b: Point) -> Int {
 pub fn between(from: Point, to: Point) -> Nanometers {
   claim result == true_nm(from, to)
 
-  offset = from.toward(to)
-  cm_squared = offset.x * offset.x + offset.y * offset.y
+  cm_squared = from.toward(to).length_squared()
   nm_squared = i128(cm_squared) * nm_per_cm * nm_per_cm
 
   // A float's root is nearly right, and the loops make it exact.
@@ -33,6 +32,9 @@ pub fn between(from: Point, to: Point) -> Nanometers {
   while i128(nm + 1) * (nm + 1) <= nm_squared { nm += 1 }
   nm
 }
+
+// A saving isn't part of any course's length, so it's rounded to the nearest centimeter.
+pub fn saving_in_cm(nm: Int) -> Int { (nm + nm_per_cm / 2) / nm_per_cm }
 
 pub spec fn nm_of(line: [Point]) -> Int {
   claim result >= 0

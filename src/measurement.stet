@@ -1,7 +1,7 @@
 // The nightly report on one course.
 import json { Json }
 import ./advice { Advice }
-import ./course { Course, is_short_enough }
+import ./course { are_within_limits, Course }
 import ./geometry { Point, Segment }
 import ./ground { Ground }
 import ./inspection
@@ -36,10 +36,10 @@ pub spec fn Measurement.is_of(self, town: Town, course: Course) -> Bool {
 
   claim if result { @qualifies == (@line.total_cm >= town.target_cm) }
 
-  keeps_to_limits = course.barriers.size <= town.max_barriers
-    and every barrier in course.barriers { is_short_enough(barrier, town) }
   has_true_advice = @advice is not some(given) or given.is_on(town, course)
-  @is_among(course.barriers, town, course) and keeps_to_limits and has_true_advice
+  @is_among(course.barriers, town, course)
+    and are_within_limits(course.barriers, town)
+    and has_true_advice
 }
 
 // The part of that which is about the line, and holds for any barriers.

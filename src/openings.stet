@@ -5,8 +5,8 @@ import json { Json }
 import ./course { Course }
 import ./districts { District }
 import ./gates { Gate }
-import ./geometry { Point, Segment }
-import ./length { nm_per_cm }
+import ./geometry { Point, Segment, Vector }
+import ./length
 import ./maze { Maze }
 import ./network { Network, Run }
 import ./obstacle { Obstacle }
@@ -92,10 +92,10 @@ fn remoteness(gate: Gate, route: [Point]) -> Int {
   var least = Int.max_value()
   for i in 1..route.size {
     (heading, offset) = (route[i - 1].toward(route[i]), route[i - 1].toward(middle))
-    whole = max(heading.x * heading.x + heading.y * heading.y, 1)
+    whole = max(heading.length_squared(), 1)
     part = (offset.x * heading.x + offset.y * heading.y).clamp(0, whole)
     (x, y) = (offset.x - heading.x * part / whole, offset.y - heading.y * part / whole)
-    least = min(least, x * x + y * y)
+    least = min(least, Vector { x, y }.length_squared())
   }
 
   least
@@ -123,7 +123,7 @@ pub fn of_course(town: Town, course: Course, network: Network) -> List<Opening> 
   savings_nm = ways.savings_nm(edit maze, needed, ways.split(ways.runs, needed).1)
   openings = List.filled_by(needed.size, i => {
     Segment { from, to } = needed[i].line
-    saves_cm = (savings_nm[i] + nm_per_cm / 2) / nm_per_cm
+    saves_cm = length.saving_in_cm(savings_nm[i])
     Opening { from, to, streets: town.streets_along([from, to]), saves_cm }
   })
 

@@ -3,7 +3,7 @@
 import json { Json }
 import ./geometry { Point, Segment }
 import ./ground { Ground }
-import ./length { nm_per_cm }
+import ./length
 import ./network { Network }
 import ./taut
 import ./town { Name, Town }
@@ -144,7 +144,7 @@ pub fn on_leg(town: Town, network: Network, leg: [Point]) -> List<Shortcut> {
     if runners.cut(network, meetings, piece) is some((before, after)) {
       ahead.extend([after, before])
     } else {
-      (saves_cm, streets) = ((saved + nm_per_cm / 2) / nm_per_cm, town.streets_along(piece.line))
+      (saves_cm, streets) = (length.saving_in_cm(saved), town.streets_along(piece.line))
       shortcuts.push(Shortcut { saves_cm, streets, line: piece.line })
     }
   }
