@@ -6,7 +6,12 @@ import ./itinerary { are_between, joins, stops_before, stops_of, tours }
 import ./nearness { comes_near }
 import ./town { BarrierLength, Landmark, most_barriers, Town }
 
-pub type Route = List<Point> where 2 <= it.size <= 200
+pub const most_points = 200
+
+// How near to a landmark a route has to come.
+pub const near_enough_cm = 100
+
+pub type Route = List<Point> where 2 <= it.size <= most_points
 pub type Barriers = List<Segment> where it.size <= most_barriers
 
 pub data Course { route: Route, barriers: Barriers }
@@ -77,9 +82,6 @@ fn first_blocked(route: Route, ground: Ground) -> Size? {
 
   none
 }
-
-// How near to a landmark a route has to come.
-const near_enough_cm = 100
 
 // The points that were sent are all there, in order and as often, and any other is a landmark.
 spec fn only_adds_landmarks(points: [Point], sent: [Point], town: Town) -> Bool {

@@ -1,7 +1,7 @@
 // The routes for a player's own courses.
 part proofs/privacy
 
-import error
+import error { Sentence }
 import json { Json }
 import time { Date }
 import server/http { Request, Response, SignedIn }
@@ -10,9 +10,11 @@ import server/rules
 import server/verbs { Verbs }
 import ./access
 import ./calendar
-import ./course { Course, Fault }
+import ./course { Course, Fault, most_points, near_enough_cm }
 import ./drawing
 import ./measurement { Measurement }
+import ./obstacle { clearance }
+import ./refusals
 import ./state { database, Entry, EntryKey, State }
 
 pub fn add_routes(edit router: http.Router<Text>) {
@@ -25,50 +27,35 @@ data EntryReply { night: Date, due_at: Moment, course: Course, measurement: Meas
 EntryReply is Json { writes_null = true }
 
 fn refusal(fault: Fault) -> error.Error {
-  (field, reason): (Text, error.Error) = match fault {
-    :too_many_barriers =>
-      ("barriers", error.new(422, "the town doesn't allow so many", code: "too_many_barriers"))
-    :barrier_too_long(i, limit) => (
-      "barriers[{i}]",
-      error.new(422, "the town allows barriers of up to {limit} cm", code: "barrier_too_long"),
-    )
-    :wrong_start => ("route", error.new(422, "it has to begin at the start", code: "wrong_start"))
-    :wrong_finish => ("route", error.new(422, "it has to end at the finish", code: "wrong_finish"))
+  (field, code, reason): (Text, Sentence, Sentence) = match fault {
+    :too_many_barriers => ("barriers", "too_many_barriers", "the town doesn't allow so many")
+    :barrier_too_long(i, limit) =>
+      ("barriers[{i}]", "barrier_too_long", "the town allows barriers of up to {limit} cm")
+    :wrong_start => ("route", "wrong_start", "it has to begin at the start")
+    :wrong_finish => ("route", "wrong_finish", "it has to end at the finish")
     :far_from_landmark(i) => (
       "route",
-      error.new(
-        422,
-        "it has to come within 100 cm of the town's landmarks[{i}]",
-        code: "missed_landmark",
-      ),
+      "missed_landmark",
+      "it has to come within {near_enough_cm} cm of the town's landmarks[{i}]",
     )
     :no_room_for_landmark(i) => (
       "route",
-      error.new(
-        422,
-        "adding the town's landmarks[{i}], and any others that it doesn't list, would make more than 200 points",
-        code: "missed_landmark",
-      ),
+      "missed_landmark",
+      "adding the town's landmarks[{i}], and any others that it doesn't list, would make more than {most_points} points",
     )
     :blocked_after(i) => (
       "route[{i}]",
-      error.new(
-        422,
-        "the way to the next point is within 30 cm of a curb or a barrier",
-        code: "blocked",
-      ),
+      "blocked",
+      "the way to the next point is within {clearance} cm of a curb or a barrier",
     )
     :blocked_by_bending(i, landmark) => (
       "route[{i}]",
-      error.new(
-        422,
-        "bending to the town's landmarks[{landmark}] blocks the way to the next point, so list that landmark, with points that lead the route to and from it",
-        code: "blocked",
-      ),
+      "blocked",
+      "bending to the town's landmarks[{landmark}] blocks the way to the next point, so list that landmark, with points that lead the route to and from it",
     )
   }
 
-  error.with_field(reason, field)
+  refusals.of_field(field, code, reason)
 }
 
 // Enters a course for tonight, in place of any that was entered earlier today. The reply says

@@ -8,7 +8,9 @@ import ./drawing
 import ./geometry { Point }
 import ./ground { Ground }
 import ./network { Network }
+import ./obstacle { clearance }
 import ./paging { Page, Wanted }
+import ./refusals
 import ./state { database, Week }
 import ./town { Name, Target, Town }
 
@@ -29,13 +31,15 @@ fn check_can_be_run(town: Town) {
   for i, landmark in town.landmarks { stops.push(("landmarks[{i}]", landmark.at)) }
   for (field, at) in stops {
     if not network.ground.has_room_at(at) {
-      refusal = error.new(422, "it isn't on a street, 30 cm from the curb", code: "off_street")
-      fail error.with_field(refusal, field)
+      fail refusals.of_field(
+        field,
+        "off_street",
+        "it isn't on a street, {clearance} cm from the curb",
+      )
     }
 
     if network.distance_to(search, network.spot(at)) is none {
-      refusal = error.new(422, "it can't be reached from the start", code: "unreachable")
-      fail error.with_field(refusal, field)
+      fail refusals.of_field(field, "unreachable", "it can't be reached from the start")
     }
   }
 }

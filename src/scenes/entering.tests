@@ -3,7 +3,7 @@ import json
 import server/scenarios { day, move_clock, stored_rows }
 import ../course { Course }
 import ../geometry { Coordinate, Segment }
-import ../main { enter, log_in, post_town, refusal, send, sign_up, with_server }
+import ../main { enter, log_in, post_town, refusal, refusal_in_full, send, sign_up, with_server }
 import ../samples { at, bare, course_closing, ladder, ladder_with_sights, the_u }
 
 with scenarios
@@ -70,14 +70,23 @@ test "a course with a fault is refused, and tonight's stands" {
     enter(ann, town, course_closing([]))
     (a, b, c, d) = (at(500, 500), at(500, 5500), at(20_500, 5500), at(20_500, 500))
     faults: List<(Course, Text)> = [
-      (bare([b, c, d]), "422 wrong_start route"),
-      (bare([a, b, c]), "422 wrong_finish route"),
-      (bare([a, d]), "422 missed_landmark route"),
-      (bare([a, b, d, c, d]), "422 blocked route[1]"),
-      (course_closing([2000, 3000, 4000, 5000]), "422 too_many_barriers barriers"),
+      (bare([b, c, d]), "422 wrong_start route: it has to begin at the start"),
+      (bare([a, b, c]), "422 wrong_finish route: it has to end at the finish"),
+      (
+        bare([a, d]),
+        "422 missed_landmark route: it has to come within 100 cm of the town's landmarks[0]",
+      ),
+      (
+        bare([a, b, d, c, d]),
+        "422 blocked route[1]: the way to the next point is within 30 cm of a curb or a barrier",
+      ),
+      (
+        course_closing([2000, 3000, 4000, 5000]),
+        "422 too_many_barriers barriers: the town doesn't allow so many",
+      ),
     ]
 
-    for (course, expected) in faults { expect refusal(send(ann, town, course)) == expected }
+    for (course, expected) in faults { expect refusal_in_full(send(ann, town, course)) == expected }
     expect send(ann, "/towns/nowhere", course_closing([])).status() == 404
     expect ann.get("{town}/courses").json_at("items.0.course") == json.encode(course_closing([]))
   })

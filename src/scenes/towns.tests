@@ -2,7 +2,7 @@
 import json { Json }
 import server/scenarios { anonymous, kill, start, stored_rows }
 import ../geometry { Point }
-import ../main { log_in, post_town, refusal, sign_up, with_server }
+import ../main { log_in, post_town, refusal, refusal_in_full, sign_up, with_server }
 import ../samples { at, example_town_json, ladder, ladder_with_sights }
 import ../town { Landmark, Street, Town }
 
@@ -86,11 +86,12 @@ test "a town that can't be run is refused, with the place at fault" {
   with_server(() => {
     measurer = log_in("measurer")
     indoors = Town { ..ladder(), finish: at(5000, 3000) }
-    expect refusal(measurer.post("/towns", json.encode(indoors))) == "422 off_street finish"
+    expect refusal_in_full(measurer.post("/towns", json.encode(indoors)))
+      == "422 off_street finish: it isn't on a street, 30 cm from the curb"
 
     two_roads = Town { ..ladder_with_sights(), streets: copy ladder().streets[..2] }
-    expect refusal(measurer.post("/towns", json.encode(two_roads)))
-      == "422 unreachable landmarks[0]"
+    expect refusal_in_full(measurer.post("/towns", json.encode(two_roads)))
+      == "422 unreachable landmarks[0]: it can't be reached from the start"
   })
 }
 
