@@ -18,20 +18,14 @@ Sealed is Json { is_saved = true }
 
 fn Sealed.key(self) -> EntryKey { (@player, @town_id, @night) }
 
-// A job's owner is its town, since owners take turns, and anyone can make more accounts.
+// The courses that are waiting to be measured. A job's owner is its town, since owners take turns,
+// and anyone can make more accounts.
 data ToMeasure {}
 
 ToMeasure is jobs.Queue {
+  // This is stored with each job. If it were changed, courses that were waiting would be stranded.
   name = "measurements by town"
   max_backlog_from_jobs = system.no_limit
-  Value = Sealed
-}
-
-// An earlier version's jobs, whose owners are players. Any that it left are moved to `ToMeasure`.
-data ByPlayer {}
-
-ByPlayer is jobs.Queue {
-  name = "measurements"
   Value = Sealed
 }
 
@@ -48,29 +42,13 @@ const job_options = jobs.Options {
 const advice_limits = tasks.Limits { cpu: :total(4m) }
 
 pub fn add_jobs(edit router: http.Router<Text>) {
-  router.background(() => {
-    jobs.when_due(database, state => state.unsealed.times(it => it.midnight), seal)
-  })
+  router.background(seal_when_due)
+  database.background(edit router, measure_in_turns)
+  router.background(move_old_jobs)
+}
 
-  database.background(edit router, operator => {
-    ToMeasure {}.run(
-      database,
-      :exact,
-      job => measure(operator, job.value),
-      (state, tx, sealed, found) => save(edit state, edit tx, operator, sealed, found),
-      job_options,
-    )
-  })
-
-  router.background(() => {
-    ByPlayer {}.run(
-      database,
-      :exact,
-      _ => (),
-      (_, tx, sealed, _) => put_in_line(edit tx, sealed),
-      jobs.Options { give_up: :not_ever },
-    )
-  })
+fn seal_when_due() {
+  jobs.when_due(database, state => state.unsealed.times(it => it.midnight), seal)
 }
 
 fn seal(edit state: State, edit tx: Tx, key: EntryKey) {
@@ -80,6 +58,16 @@ fn seal(edit state: State, edit tx: Tx, key: EntryKey) {
 }
 
 fn put_in_line(edit tx: Tx, sealed: Sealed) { ToMeasure {}.add(edit tx, sealed.town_id, sealed) }
+
+fn measure_in_turns(operator: Operator) {
+  ToMeasure {}.run(
+    database,
+    :exact,
+    job => measure(operator, job.value),
+    (state, tx, sealed, found) => save(edit state, edit tx, operator, sealed, found),
+    job_options,
+  )
+}
 
 data Outcome { entry: Entry, survey: Survey }
 
@@ -112,4 +100,25 @@ fn save(edit state: State, edit tx: Tx, operator: Operator, sealed: Sealed, foun
   Outcome { entry, survey } = found else return
   tx.act_for(operator, sealed.player)
   state.record((tx.user_id, sealed.town_id, sealed.night), entry, survey)
+}
+
+// The queue that was used before towns took turns, whose owners are players. Nothing adds to it
+// now, but data from that version may still have courses waiting in it.
+data OldQueue {}
+
+OldQueue is jobs.Queue {
+  name = "measurements"  // Those jobs are stored under this name, so it can never change.
+  Value = Sealed
+}
+
+// Moves each job of the old queue to its town's line. That's done in the saving step, since only it
+// runs in the change that removes the old job. So a crash can't lose a course or queue it twice.
+fn move_old_jobs() {
+  OldQueue {}.run(
+    database,
+    :exact,
+    call: _ => (),  // There's nothing to work out before the move.
+    save: (_, tx, sealed, _) => put_in_line(edit tx, sealed),
+    options: jobs.Options { give_up: :not_ever },
+  )
 }
