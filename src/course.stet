@@ -149,7 +149,7 @@ pub fn Course.admit(self, town: Town) -> Course {
   Course { ..self, route }
 }
 
-// The landmark with this index is to be added at `at`, on the stretch with this one.
+// A point to add for a landmark. `landmark` is an index in the town's, and `stretch` in the route.
 data Addition { landmark: Size, at: Point, stretch: Size }
 
 spec fn Addition.suits(self, course: Course, town: Town) -> Bool {
@@ -158,8 +158,8 @@ spec fn Addition.suits(self, course: Course, town: Town) -> Bool {
     and @stretch < course.route.size - 1
 }
 
-// Finds a stretch for each landmark that the route doesn't list, in the town's order. Of those at
-// one spot, only the first is added.
+// Finds a stretch for each landmark that the route doesn't list, in the town's order, and fails at
+// the first that's too far from all of them. Of landmarks at one spot, only the first is added.
 fn Course.additions(self, town: Town) -> List<Addition> {
   claim if succeeds {
     (every addition in result { addition.suits(self, town) }) and every landmark in town.landmarks {
